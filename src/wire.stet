@@ -1,0 +1,73 @@
+// The protocol's messages. Numbers are big-endian.
+//
+//   query:  'Q', id (4 bytes), record type (1 byte), name
+//   reply:  'R', id (4 bytes), status (1 byte), records
+//   record: size (2 bytes), value
+
+const query_marker: u8 = 'Q'
+const reply_marker: u8 = 'R'
+const header_size = 6
+const max_name_size = 255
+
+pub const max_query_size = header_size + max_name_size
+pub const max_reply_size = 4096
+
+pub table RecordType | code: u8 {
+  ipv4               | 1
+  ipv6               | 2
+  text               | 3
+}
+
+table Status   | code: u8 {
+  found        | 0
+  no_such_name | 1
+  no_records   | 2
+}
+
+// `name` is in lower case.
+pub data Query { id: u32, record_type: RecordType, name: Text }
+
+// The part of a reply that follows the id, which is the same for everyone who asks.
+pub type Answer { pub readonly bytes: List<u8> }
+
+pub const no_such_name = Answer { bytes: [Status.no_such_name.code] }
+pub const no_records = Answer { bytes: [Status.no_records.code] }
+
+// Returns none if the reply would be over `max_reply_size`.
+pub fn Answer.of_records(values: [List<u8>]) -> Answer? {
+  var bytes: List<u8> = [Status.found.code]
+  for value in values {
+    bytes.put_be16(try u16.of(value.size))
+    bytes.extend(value)
+    if 5 + bytes.size > max_reply_size { return none }
+  }
+
+  Answer { bytes }
+}
+
+fn is_label(label: [u8]) -> Bool {
+  not label.is_empty() and label.all(c => c.is_letter() or c.is_digit() or c is '-' | '_')
+}
+
+// Returns the name in lower case, or none if it isn't a name.
+pub fn parse_name(bytes: [u8]) -> Text? {
+  if bytes.size > max_name_size or not bytes.split('.').all(is_label) { return none }
+  (try bytes.utf8()).lower_ascii()
+}
+
+// A reply never parses as a query, so two servers can't be set to answer each other for ever.
+pub fn parse_query(packet: [u8]) -> Query? {
+  if packet.size <= header_size or packet[0] != query_marker { return none }
+  Query {
+    id: try packet.be32(1),
+    record_type: try RecordType.all.first_where(each => each.code == packet[5]),
+    name: try parse_name(packet[header_size..]),
+  }
+}
+
+pub fn reply(id: u32, answer: Answer) -> List<u8> {
+  var bytes: List<u8> = [reply_marker]
+  bytes.put_be32(id)
+  bytes.extend(answer.bytes)
+  bytes
+}
