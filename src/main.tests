@@ -23,6 +23,8 @@ fn send(packet: [u8], client: Str = "udp") -> List<u8> {
   write_bytes(client, packet, 100ms).bytes()
 }
 
+fn framed(message: [u8]) -> List<u8> { concat([u16(message.size).be_bytes(), message]) }
+
 test "a query is answered from the zone file" {
   with_server([], () => {
     expect send(query("www")) == www_reply
@@ -48,8 +50,41 @@ test "a bad zone file stops the server from starting, and its line is named" {
   })
 }
 
-test "SIGTERM stops the server at once" {
+test "port 0 is refused" {
+  scenarios.run(main, autostart: false, files: [("zone", zone_text)], () => {
+    expect run_command("--listen 127.0.0.1:0 --zone zone").exit_code == 2
+  })
+}
+
+test "a stream's queries are answered in order, however they're split" {
   with_server([], () => {
+    both = framed(query("www")) + framed(query("a".repeat(255)))
+    expect send(both[..1], "tcp").is_empty()
+    expect send(both[1..5], "tcp").is_empty()
+    expect send(both[5..], "tcp") == framed(www_reply) + framed(no_such_name_reply)
+  })
+}
+
+test "anything but a query closes a stream, after the answers that came before it" {
+  with_server([], () => {
+    garbage: List<u8> = each([0, 0], [1, 6], framed(www_reply))
+    reply = write_bytes("tcp", framed(query("www")) + garbage, 1s)
+    expect reply.bytes() == framed(www_reply) and reply.is_closed()
+  })
+}
+
+test "a stream that stalls holds up nobody else, and is closed" {
+  with_server([], () => {
+    expect send([0], "stalled").is_empty()
+    expect send(query("www")) == www_reply
+    expect send(framed(query("www")), "tcp") == framed(www_reply)
+    expect write_bytes("stalled", [], 11s).is_closed()
+  })
+}
+
+test "SIGTERM stops the server at once, even with an idle stream" {
+  with_server([], () => {
+    expect send(framed(query("www")), "tcp") == framed(www_reply)
     since = checkpoint()
     send_sigterm()
     expect since.exit_codes() == [0] and checkpoint().at - since.at < 1000
