@@ -1,16 +1,38 @@
 import cli
 import io
 import net
+import rate_limit { WindowLimit }
 import tasks
 import server/listener
 import ./datagrams
+import ./limiter { Limiter, Policy, TableSize }
+import ./network { Ipv4Prefix, Ipv6Prefix, Prefixes }
 import ./stream
+import ./tally { Rule }
 import ./zone { Zone }
 
-// Answers lookups from a zone file.
+// These three bounds are the widest that rate_limit allows.
+const max_exact_limit = 4096
+type AnswerLimit = Int where 1 <= it <= 0x7fff_ffff
+type WindowLength = Duration where 0s < it <= 8784h
+
+// Answers lookups from a zone file, and limits the identical answers that a network gets over UDP.
 data Options is cli.Cli {
-  listen: net.Address,  // where to listen, for both UDP and TCP
-  zone: cli.File,       // the records to serve
+  listen: net.Address,              // where to listen, for both UDP and TCP
+  zone: cli.File,                   // the records to serve
+  limit: AnswerLimit = 5,           // how many identical answers a network gets in any one window
+  window: WindowLength = 1s,        // the length of the sliding window
+  ipv4_prefix: Ipv4Prefix = 24,     // how many leading bits make an IPv4 network
+  ipv6_prefix: Ipv6Prefix = 56,     // how many leading bits make an IPv6 network
+  table_size: TableSize = 100_000,  // the most entries that the table of counts holds
+}
+
+fn Options.policy(self) -> Policy {
+  Policy {
+    prefixes: Prefixes { ipv4: @ipv4_prefix, ipv6: @ipv6_prefix },
+    rule: Rule { limit: WindowLimit { n: @limit, per: @window, exact: max_exact_limit } },
+    max_entries: @table_size,
+  }
 }
 
 // The exit code is 2 for a bad option or zone file, and 1 for any other failure.
@@ -33,12 +55,15 @@ fn main() -> u8 {
     port => Console.line("listening on {address.line_with_port(port)}"),
     connection => stream.handle_connection(edit connection, records),
     stream.send_no_goodbye,
-    background: () => serve_datagrams(socket, records),
+    background: () => serve_datagrams(socket, records, options.policy()),
   )
   if has_listened { 0 } else { 1 }
 }
 
-fn serve_datagrams(socket: net.Socket, records: Zone) {
-  datagrams.serve(socket, records)
+fn serve_datagrams(socket: net.Socket, records: Zone, policy: Policy) {
+  var secret = [u8(0); 16]
+  for index, byte in Random.bytes(16) { secret[index] = byte }
+  var limiter = Limiter(policy, secret)
+  datagrams.serve(socket, records, edit limiter)
   if not tasks.is_canceled() { tasks.quit(io.report(1, "resolver: the UDP socket failed")) }
 }

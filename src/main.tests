@@ -1,5 +1,6 @@
 // These tests run the real main on a simulated network and clock.
-import server/scenarios { checkpoint, run_command, send_sigterm, udp_connect_to, write_bytes }
+import tasks
+import server/scenarios { wait, checkpoint, run_command, send_sigterm, udp_connect_to, write_bytes }
 
 with scenarios
 
@@ -50,9 +51,59 @@ test "a bad zone file stops the server from starting, and its line is named" {
   })
 }
 
-test "port 0 is refused" {
+test "an option that's out of range is refused" {
   scenarios.run(main, autostart: false, files: [("zone", zone_text)], () => {
     expect run_command("--listen 127.0.0.1:0 --zone zone").exit_code == 2
+    for option in ["limit 0", "window 0s", "ipv4-prefix 33", "ipv6-prefix 129", "table-size 0"] {
+      result = run_command("--listen 127.0.0.1:8090 --zone zone --{option}")
+      expect result.exit_code == 2 and result.stderr.contains(option.cut(' ').0)
+    }
+  })
+}
+
+test "over the limit, that answer is dropped until the window has passed" {
+  with_server(["--limit", "2", "--window", "1m"], () => {
+    for _ in 0..2 { expect send(query("www")) == www_reply }
+    expect send(query("www")).is_empty()
+    expect send(query("mail")).ends_with([192, 0, 2, 2])
+    wait(1m)
+    expect send(query("www")) == www_reply
+  })
+}
+
+test "another id, spelling, unknown name or port doesn't get around the limit" {
+  with_server(["--limit", "1", "--window", "1m"], () => {
+    expect send(query("www")) == www_reply
+    expect send(concat([['Q', 9, 9, 9, 9, 1], "WwW"])).is_empty()
+    expect send(query("made-up-1")) == no_such_name_reply
+    udp_connect_to("other", 8090)
+    expect send(query("made-up-2"), "other").is_empty()
+  })
+}
+
+test "clients that ask at once share one allowance" {
+  with_server(["--limit", "2", "--window", "1m"], () => {
+    for i in 0..6 { udp_connect_to("client-{i}", 8090) }
+    replies = simulate(only: [], () => tasks.map_index(6, i => send(query("www"), "client-{i}")))
+    expect replies.count(reply => reply == www_reply) == 2
+    expect replies.count(reply => reply.is_empty()) == 4
+  })
+}
+
+test "a full table forgets its oldest count" {
+  with_server(["--limit", "1", "--window", "1m", "--table-size", "1"], () => {
+    expect send(query("www")) == www_reply
+    expect send(query("ftp")) == no_such_name_reply
+    expect send(query("www")) == www_reply
+  })
+}
+
+test "a stream is neither limited nor counted" {
+  with_server(["--limit", "1", "--window", "1m"], () => {
+    expect send(framed(query("www")), "tcp") == framed(www_reply)
+    expect send(query("www")) == www_reply
+    expect send(query("www")).is_empty()
+    expect send(framed(query("www")), "tcp") == framed(www_reply)
   })
 }
 

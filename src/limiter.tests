@@ -1,0 +1,83 @@
+import rate_limit { WindowLimit }
+
+const start = MonotonicTime.distant_past() + 1h
+
+fn address(text: Str) -> Addr { addr.parse(text) else panic("a test's address is valid") }
+
+fn new_limiter(limit: Int, max_entries: TableSize = 100) -> Limiter {
+  prefixes = Prefixes { ipv4: 24, ipv6: 56 }
+  rule = Rule { limit: WindowLimit { n: limit, per: 1s } }
+  Limiter(Policy { prefixes, rule, max_entries }, [7; 16])
+}
+
+fn Limiter.ask(edit self, client: Str, after: Duration = 0s) -> Verdict {
+  @judge(address(client), wire.no_such_name, start + after)
+}
+
+test "the window slides, and refusals don't use it up" {
+  var limiter = new_limiter(2)
+  expect limiter.ask("192.0.2.1") == :send
+  expect limiter.ask("192.0.2.1", 600ms) == :send
+  expect limiter.ask("192.0.2.1", 999_999us) == :drop
+  expect limiter.ask("192.0.2.1", 1s) == :send
+  expect limiter.ask("192.0.2.1", 1599ms) == :drop
+  expect limiter.ask("192.0.2.1", 1600ms) == :send
+}
+
+test "a flood keeps its entry while others come and go" {
+  var limiter = new_limiter(1, max_entries: 2)
+  expect limiter.ask("192.0.2.1") == :send
+  for other in 0..=255 {
+    expect limiter.ask("10.0.{other}.1") == :send
+    expect limiter.ask("192.0.2.1") == :drop
+  }
+
+  expect limiter.tallies.size() == 2
+}
+
+// The model below is written from the spec, and has each client's network written out by hand.
+table Client | address: Str       | network: Str {
+  first      | "192.0.2.0"        | "a"
+  neighbor   | "192.0.2.255"      | "a"
+  stranger   | "192.0.3.0"        | "b"
+  first_v6   | "c000:200::"       | "c"
+  next_v6    | "c000:200:0:ff::1" | "c"
+  far_v6     | "c000:200:0:100::" | "d"
+}
+
+type Small = Int where 1 <= it <= 4
+type Quarters = Int where 0 <= it <= 5
+type Step = ask(client: Client, is_known_name: Bool, times: Small) | pause(Quarters)
+
+type ModelEntry { key: (Text, Bool), sent_at: List<Int> = [] }
+
+// `entries` has the least recently asked for first. Time is in quarters of a window.
+type Model { limit: Int, max_entries: Int, now: Int = 0, entries: List<ModelEntry> = [] }
+
+fn Model.judge(edit self, key: (Text, Bool)) -> Verdict {
+  var entry = match @entries.find_where(each => each.key == key) {
+    some(index) => @entries.remove(index)
+    none => ModelEntry { key }
+  }
+
+  is_sent = entry.sent_at.count(time => @now - time < 4) < @limit
+  if is_sent { entry.sent_at.push(@now) }
+  @entries.push(entry)
+  if @entries.size > @max_entries { _ = @entries.remove(0) }
+  if is_sent { :send } else { :drop }
+}
+
+test "the limiter agrees with a plain model" (limit: Small, max_entries: Small, steps: List<Step>) {
+  var limiter = new_limiter(limit, max_entries), model = Model { limit, max_entries }
+  for step in steps {
+    match step {
+      :pause(quarters) => model.now += quarters
+      :ask(client, is_known_name, times) => for _ in 0..times {
+        answer = if is_known_name { wire.no_records } else { wire.no_such_name }
+        verdict = limiter.judge(address(client.address), answer, start + 250ms * model.now)
+        expect verdict == model.judge((client.network, is_known_name))
+        expect limiter.tallies.size() == model.entries.size
+      }
+    }
+  }
+}
