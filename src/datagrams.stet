@@ -17,6 +17,7 @@ fn respond(
   answer = zone.answer(query)
   match limiter.judge(client, answer, now) {
     :send => wire.reply(query.id, answer)
+    :slip => wire.reply(query.id, wire.truncated)
     :drop => none
   }
 }

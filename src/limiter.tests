@@ -1,12 +1,13 @@
 import rate_limit { WindowLimit }
+import ./tally { SlipRatio }
 
 const start = MonotonicTime.distant_past() + 1h
 
 fn address(text: Str) -> Addr { addr.parse(text) else panic("a test's address is valid") }
 
-fn new_limiter(limit: Int, max_entries: TableSize = 100) -> Limiter {
+fn new_limiter(limit: Int, max_entries: TableSize = 100, slip_ratio: SlipRatio = 0) -> Limiter {
   prefixes = Prefixes { ipv4: 24, ipv6: 56 }
-  rule = Rule { limit: WindowLimit { n: limit, per: 1s } }
+  rule = Rule { limit: WindowLimit { n: limit, per: 1s }, slip_ratio }
   Limiter(Policy { prefixes, rule, max_entries }, [7; 16])
 }
 
@@ -22,6 +23,12 @@ test "the window slides, and refusals don't use it up" {
   expect limiter.ask("192.0.2.1", 1s) == :send
   expect limiter.ask("192.0.2.1", 1599ms) == :drop
   expect limiter.ask("192.0.2.1", 1600ms) == :send
+}
+
+test "a refused count runs on from one window to the next" {
+  var limiter = new_limiter(1, slip_ratio: 3)
+  verdicts = [0s, 0s, 0s, 1h, 1h, 1h, 1h, 1h].map(after => limiter.ask("192.0.2.1", after))
+  expect verdicts == [:send, :drop, :drop, :send, :slip, :drop, :drop, :slip]
 }
 
 test "a flood keeps its entry while others come and go" {
@@ -46,13 +53,20 @@ table Client | address: Str       | network: Str {
 }
 
 type Small = Int where 1 <= it <= 4
+type SmallRatio = Int where 0 <= it <= 3
 type Quarters = Int where 0 <= it <= 5
 type Step = ask(client: Client, is_known_name: Bool, times: Small) | pause(Quarters)
 
-type ModelEntry { key: (Text, Bool), sent_at: List<Int> = [] }
+type ModelEntry { key: (Text, Bool), sent_at: List<Int> = [], refused: Int = 0 }
 
 // `entries` has the least recently asked for first. Time is in quarters of a window.
-type Model { limit: Int, max_entries: Int, now: Int = 0, entries: List<ModelEntry> = [] }
+type Model {
+  limit: Int,
+  max_entries: Int,
+  slip_ratio: Int,
+  now: Int = 0,
+  entries: List<ModelEntry> = [],
+}
 
 fn Model.judge(edit self, key: (Text, Bool)) -> Verdict {
   var entry = match @entries.find_where(each => each.key == key) {
@@ -61,14 +75,21 @@ fn Model.judge(edit self, key: (Text, Bool)) -> Verdict {
   }
 
   is_sent = entry.sent_at.count(time => @now - time < 4) < @limit
-  if is_sent { entry.sent_at.push(@now) }
+  if is_sent { entry.sent_at.push(@now) } else { entry.refused += 1 }
+  is_multiple = List.filled_by(entry.refused, i => (i + 1) * @slip_ratio).has(entry.refused)
   @entries.push(entry)
   if @entries.size > @max_entries { _ = @entries.remove(0) }
-  if is_sent { :send } else { :drop }
+  if is_sent { :send } else if is_multiple { :slip } else { :drop }
 }
 
-test "the limiter agrees with a plain model" (limit: Small, max_entries: Small, steps: List<Step>) {
-  var limiter = new_limiter(limit, max_entries), model = Model { limit, max_entries }
+test "the limiter agrees with a plain model" (
+  limit: Small,
+  max_entries: Small,
+  slip_ratio: SmallRatio,
+  steps: List<Step>,
+) {
+  var limiter = new_limiter(limit, max_entries, slip_ratio)
+  var model = Model { limit, max_entries, slip_ratio }
   for step in steps {
     match step {
       :pause(quarters) => model.now += quarters

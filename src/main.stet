@@ -8,7 +8,7 @@ import ./datagrams
 import ./limiter { Limiter, Policy, TableSize }
 import ./network { Ipv4Prefix, Ipv6Prefix, Prefixes }
 import ./stream
-import ./tally { Rule }
+import ./tally { Rule, SlipRatio }
 import ./zone { Zone }
 
 // These three bounds are the widest that rate_limit allows.
@@ -18,19 +18,23 @@ type WindowLength = Duration where 0s < it <= 8784h
 
 // Answers lookups from a zone file, and limits the identical answers that a network gets over UDP.
 data Options is cli.Cli {
-  listen: net.Address,              // where to listen, for both UDP and TCP
-  zone: cli.File,                   // the records to serve
-  limit: AnswerLimit = 5,           // how many identical answers a network gets in any one window
-  window: WindowLength = 1s,        // the length of the sliding window
-  ipv4_prefix: Ipv4Prefix = 24,     // how many leading bits make an IPv4 network
-  ipv6_prefix: Ipv6Prefix = 56,     // how many leading bits make an IPv6 network
+  listen: net.Address,  // where to listen, for both UDP and TCP
+  zone: cli.File,  // the records to serve
+  limit: AnswerLimit = 5,  // how many identical answers a network gets in any one window
+  window: WindowLength = 1s,  // the length of the sliding window
+  slip: SlipRatio = 2,  // every nth refused answer gets a truncated reply, or 0 for none
+  ipv4_prefix: Ipv4Prefix = 24,  // how many leading bits make an IPv4 network
+  ipv6_prefix: Ipv6Prefix = 56,  // how many leading bits make an IPv6 network
   table_size: TableSize = 100_000,  // the most entries that the table of counts holds
 }
 
 fn Options.policy(self) -> Policy {
   Policy {
     prefixes: Prefixes { ipv4: @ipv4_prefix, ipv6: @ipv6_prefix },
-    rule: Rule { limit: WindowLimit { n: @limit, per: @window, exact: max_exact_limit } },
+    rule: Rule {
+      limit: WindowLimit { n: @limit, per: @window, exact: max_exact_limit },
+      slip_ratio: @slip,
+    },
     max_entries: @table_size,
   }
 }

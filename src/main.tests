@@ -7,6 +7,7 @@ with scenarios
 const zone_text = "www ipv4 192.0.2.1\nmail ipv4 192.0.2.2\n"
 const www_reply: List<u8> = ['R', 0, 0, 0, 7, 0, 0, 4, 192, 0, 2, 1]
 const no_such_name_reply: List<u8> = ['R', 0, 0, 0, 7, 1]
+const truncated_reply: List<u8> = ['R', 0, 0, 0, 7, 3]
 
 fn with_server(options: [Str], scenario: fn()) {
   var settings: List<Str> = ["--listen", "127.0.0.1:8090", "--zone", "zone"]
@@ -54,7 +55,9 @@ test "a bad zone file stops the server from starting, and its line is named" {
 test "an option that's out of range is refused" {
   scenarios.run(main, autostart: false, files: [("zone", zone_text)], () => {
     expect run_command("--listen 127.0.0.1:0 --zone zone").exit_code == 2
-    for option in ["limit 0", "window 0s", "ipv4-prefix 33", "ipv6-prefix 129", "table-size 0"] {
+    for option in [
+      "limit 0", "window 0s", "slip -1", "ipv4-prefix 33", "ipv6-prefix 129", "table-size 0",
+    ] {
       result = run_command("--listen 127.0.0.1:8090 --zone zone --{option}")
       expect result.exit_code == 2 and result.stderr.contains(option.cut(' ').0)
     }
@@ -68,6 +71,16 @@ test "over the limit, that answer is dropped until the window has passed" {
     expect send(query("mail")).ends_with([192, 0, 2, 2])
     wait(1m)
     expect send(query("www")) == www_reply
+  })
+}
+
+test "every nth refused answer gets a truncated reply" {
+  (ratio, expected) = each(("0", "......"), ("1", "TTTTTT"), ("2", ".T.T.T"), ("3", "..T..T"))
+  with_server(["--limit", "1", "--window", "1m", "--slip", ratio], () => {
+    expect send(query("www")) == www_reply
+    for mark in expected.bytes {
+      expect send(query("www")) == if mark == 'T' { truncated_reply } else { [] }
+    }
   })
 }
 
@@ -86,7 +99,8 @@ test "clients that ask at once share one allowance" {
     for i in 0..6 { udp_connect_to("client-{i}", 8090) }
     replies = simulate(only: [], () => tasks.map_index(6, i => send(query("www"), "client-{i}")))
     expect replies.count(reply => reply == www_reply) == 2
-    expect replies.count(reply => reply.is_empty()) == 4
+    expect replies.count(reply => reply == truncated_reply) == 2
+    expect replies.count(reply => reply.is_empty()) == 2
   })
 }
 
@@ -103,6 +117,7 @@ test "a stream is neither limited nor counted" {
     expect send(framed(query("www")), "tcp") == framed(www_reply)
     expect send(query("www")) == www_reply
     expect send(query("www")).is_empty()
+    expect send(query("www")) == truncated_reply
     expect send(framed(query("www")), "tcp") == framed(www_reply)
   })
 }

@@ -22,6 +22,7 @@ table Status   | code: u8 {
   found        | 0
   no_such_name | 1
   no_records   | 2
+  truncated    | 3
 }
 
 // `name` is in lower case.
@@ -32,6 +33,9 @@ pub type Answer { pub readonly bytes: List<u8> }
 
 pub const no_such_name = Answer { bytes: [Status.no_such_name.code] }
 pub const no_records = Answer { bytes: [Status.no_records.code] }
+
+// Stands in for an answer that was refused, and tells the client to ask again over TCP.
+pub const truncated = Answer { bytes: [Status.truncated.code] }
 
 // Returns none if the reply would be over `max_reply_size`.
 pub fn Answer.of_records(values: [List<u8>]) -> Answer? {
