@@ -11,9 +11,24 @@ pub type TableSize = Int where it >= 1
 pub data Policy { prefixes: Prefixes, rule: Rule, max_entries: TableSize }
 
 pub type Limiter { policy: Policy, secret: [u8; 16], tallies: Lru<u64, Tally> }
+  // The table never holds more than its configured number of entries.
+  claim @tallies.entries.size <= @policy.max_entries
+
+  // No tally has ever let more than the limit through in one window.
+  claim every entry in @tallies.entries {
+    tally.is_never_flooded(entry.value.sent_at, @policy.rule)
+  }
+
+  claim every entry in @tallies.entries {
+    entry.value.is_kept_by(@policy.rule) and lru.never_expires(entry)
+  }
+  claim lru.is_well_formed(@tallies) and lru.is_within_limits(@tallies)
+  claim @tallies.max_entries == @policy.max_entries and @tallies.max_weight == 0
 
 // `secret` has to be unpredictable, or a forger could make two tallies share a key.
 pub fn Limiter.new(policy: Policy, secret: [u8; 16]) -> Limiter {
+  claim result.policy == policy
+
   Limiter { policy, secret, tallies: Lru.new(policy.max_entries, max_weight: 0) }
 }
 
@@ -22,10 +37,46 @@ fn Limiter.key_for(self, client: Addr, answer: Answer) -> u64 {
   siphash.siphash13(@secret, answer_hash, @policy.prefixes.network_of(client).bytes())
 }
 
+// Whether every tally but the one for `key` is as it was in `before`, or gave way in a full table.
+spec fn Limiter.leaves_others_alone(self, before: Limiter, key: u64) -> Bool {
+  was_full = before.tallies.entries.size == before.policy.max_entries
+  every other: u64 {
+    other == key
+      or identical(lru.value_of(@tallies, other), lru.value_of(before.tallies, other))
+      or (was_full and lru.value_of(@tallies, other) is none)
+  }
+}
+
+// Returns the index of the tally for `key`, which is new if the table had none.
+fn Limiter.find_or_add(edit self, key: u64) -> Int {
+  claim @policy == old @policy and @secret == old @secret
+  claim 0 <= result < @tallies.entries.size and @tallies.entries[result].key == key
+  claim identical(@tallies.entries[result].value, lru.value_of(old @tallies, key) else Tally.new())
+  claim @leaves_others_alone(old self, key)
+
+  if @tallies.peek_index(key) is none { _ = @tallies.put(key, Tally.new(), weight: 0) }
+  @tallies.find_index(key) else panic("the key is in the table")
+}
+
 // A refusal counts as a use of its entry too, so a flood keeps its own tally in the table.
 pub fn Limiter.judge(edit self, client: Addr, answer: Answer, now: MonotonicTime) -> Verdict {
-  key = @key_for(client, answer)
-  if @tallies.peek_index(key) is none { _ = @tallies.put(key, Tally.new(), weight: 0) }
-  index = @tallies.find_index(key) else panic("the key is in the table")
-  @tallies.value(index).judge(@policy.rule, now)
+  spec own_key = (old self).key_for(client, answer)
+  spec earlier = lru.value_of(old @tallies, own_key) else Tally.new()
+  claim @policy == old @policy and @secret == old @secret
+  claim lru.value_of(@tallies, own_key) is some(later)
+    and later.follows(earlier, @policy.rule, now, result)
+  claim @leaves_others_alone(old self, own_key)
+
+  index = @find_or_add(@key_for(client, answer))
+  spec before = @tallies
+  verdict = @tallies.value(index).judge(@policy.rule, now)
+  prove lru.has_same_entries_except_value_at(@tallies, before, index)
+  proof lru.value_of_after_update(@tallies, before, index, own_key)
+  prove every other: u64 {
+    other == own_key or identical(lru.value_of(@tallies, other), lru.value_of(before, other))
+  } by {
+    lru.value_of_after_update(@tallies, before, index, other)
+  }
+
+  verdict
 }

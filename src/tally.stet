@@ -9,13 +9,96 @@ pub data Rule { limit: WindowLimit, slip_ratio: SlipRatio }
 
 pub type Verdict = send | slip | drop
 
-pub type Tally { window: Window, refused: Int = 0 }
+// `sent_at` has the time of every full answer, in microseconds.
+pub type Tally {
+  window: Window,
+  refused: Int = 0,
+  pub readonly sent_at: ProofOnly<List<Int>> = proof_only([]),
+}
 
-pub fn Tally.new() -> Tally { Tally { window: Window.new() } }
+// The latest time that the tally has been given. It stands in for a time that runs backward.
+spec fn Tally.latest(self) -> Int { @window.last_seen_micros() }
 
-// Pass the same rule on every call. Only an answer that's sent in full uses up the allowance.
+// How many full answers are less than a window old at `time`.
+spec fn recent_count(sent_at: [Int], rule: Rule, time: Int) -> Int {
+  sent_at.count(sent => time - sent < rule.limit.per.micros())
+}
+
+// No period of a window's length, wherever it ends, has more full answers than the limit.
+pub spec fn is_never_flooded(sent_at: [Int], rule: Rule) -> Bool {
+  every end: Int {
+    sent_at.count(sent => 0 <= end - sent < rule.limit.per.micros()) <= rule.limit.n
+  }
+}
+
+// The window never forgets an answer early. Under a limit that it counts exactly, it never
+// remembers one for too long either.
+pub spec fn Tally.is_kept_by(self, rule: Rule) -> Bool {
+  @window.is_well_formed(rule.limit) and every time: Int {
+    if time >= @latest() {
+      recent_count(@sent_at, rule, time) <= @window.used_at(rule.limit, time)
+        and if rule.limit.n <= rule.limit.exact {
+          recent_count(@sent_at, rule, time) == @window.used_at(rule.limit, time)
+        }
+    }
+  }
+}
+
+// Whether `verdict` is right for the tally `before` at `now`, and this tally has recorded it.
+pub spec fn Tally.follows(
+  self,
+  before: Tally,
+  rule: Rule,
+  now: MonotonicTime,
+  verdict: Verdict,
+) -> Bool {
+  time = max(before.latest(), rate_limit.micros_of(now))
+  has_room = recent_count(before.sent_at, rule, time) < rule.limit.n
+  @latest() == time
+    and if verdict is :send {
+      has_room and @sent_at == before.sent_at + [time] and @refused == before.refused
+    } else {
+      (not has_room or rule.limit.n > rule.limit.exact)
+        and @sent_at == before.sent_at
+        and @refused == before.refused + 1
+        and (verdict is :slip) == (rule.slip_ratio != 0 and @refused % rule.slip_ratio == 0)
+    }
+}
+
+pub fn Tally.new() -> Tally {
+  claim result.sent_at == [] and result.refused == 0
+  claim every rule: Rule { result.is_kept_by(rule) }
+
+  Tally { window: Window.new() }
+}
+
+// Only an answer that's sent in full uses up the allowance.
 pub fn Tally.judge(edit self, rule: Rule, now: MonotonicTime) -> Verdict {
-  if @window.try_take(rule.limit, now) is :allowed { return :send }
+  proved require @is_kept_by(rule)
+  claim @is_kept_by(rule)
+  claim @follows(old self, rule, now, result)
+  claim if is_never_flooded(old @sent_at, rule) { is_never_flooded(@sent_at, rule) }
+
+  spec before = @window
+  decision = @window.try_take(rule.limit, now)
+  proof rate_limit.take_keeps_well_formed(before, @window, rule.limit, now, 1)
+  prove every time: Int {
+    @window.has_counted_take(
+      before,
+      rule.limit,
+      rate_limit.micros_of(now),
+      if decision is :allowed { 1 } else { 0 },
+      time,
+    )
+  } by {
+    rate_limit.take_counts_once(before, @window, rule.limit, now, 1, time)
+  }
+
+  if decision is :allowed {
+    @sent_at = proof_only(@sent_at + [@latest()])
+    return :send
+  }
+
   @refused += 1
   if rule.slip_ratio > 0 and @refused % rule.slip_ratio == 0 { :slip } else { :drop }
 }
