@@ -58,25 +58,53 @@ fn Limiter.find_or_add(edit self, key: u64) -> Int {
   @tallies.find_index(key) else panic("the key is in the table")
 }
 
+// Whether `verdict` is right for the tally that `before` had of this client's network and this
+// answer, and this limiter has recorded it there and nowhere else.
+pub spec fn Limiter.follows(
+  self,
+  before: Limiter,
+  client: Addr,
+  answer: Answer,
+  now: MonotonicTime,
+  verdict: Verdict,
+) -> Bool {
+  key = before.key_for(client, answer)
+  earlier = lru.value_of(before.tallies, key) else Tally.new()
+  @policy == before.policy
+    and @secret == before.secret
+    and @leaves_others_alone(before, key)
+    and lru.value_of(@tallies, key) is some(later)
+    and later.follows(earlier, @policy.rule, now, verdict)
+}
+
 // A refusal counts as a use of its entry too, so a flood keeps its own tally in the table.
 pub fn Limiter.judge(edit self, client: Addr, answer: Answer, now: MonotonicTime) -> Verdict {
-  spec own_key = (old self).key_for(client, answer)
-  spec earlier = lru.value_of(old @tallies, own_key) else Tally.new()
-  claim @policy == old @policy and @secret == old @secret
-  claim lru.value_of(@tallies, own_key) is some(later)
-    and later.follows(earlier, @policy.rule, now, result)
-  claim @leaves_others_alone(old self, own_key)
+  claim @follows(old self, client, answer, now, result)
 
-  index = @find_or_add(@key_for(client, answer))
+  key = @key_for(client, answer)
+  index = @find_or_add(key)
   spec before = @tallies
   verdict = @tallies.value(index).judge(@policy.rule, now)
   prove lru.has_same_entries_except_value_at(@tallies, before, index)
-  proof lru.value_of_after_update(@tallies, before, index, own_key)
+  proof lru.value_of_after_update(@tallies, before, index, key)
   prove every other: u64 {
-    other == own_key or identical(lru.value_of(@tallies, other), lru.value_of(before, other))
+    other == key or identical(lru.value_of(@tallies, other), lru.value_of(before, other))
   } by {
     lru.value_of_after_update(@tallies, before, index, other)
   }
 
   verdict
+}
+
+// Moving within a network, or asking for another name with the same answer, gets no new tally.
+pub proof fn one_network_has_one_key(
+  limiter: Limiter,
+  a: Addr,
+  b: Addr,
+  first: Answer,
+  second: Answer,
+) {
+  require limiter.policy.prefixes.network_of(a) == limiter.policy.prefixes.network_of(b)
+  require first.bytes == second.bytes
+  claim limiter.key_for(a, first) == limiter.key_for(b, second)
 }

@@ -72,6 +72,9 @@ pub fn Tally.new() -> Tally {
   Tally { window: Window.new() }
 }
 
+// At a million refusals a second, this takes 290,000 years.
+pub fn count_is_full() -> never { panic("a refused count overflowed") }
+
 // Only an answer that's sent in full uses up the allowance.
 pub fn Tally.judge(edit self, rule: Rule, now: MonotonicTime) -> Verdict {
   proved require @is_kept_by(rule)
@@ -99,6 +102,6 @@ pub fn Tally.judge(edit self, rule: Rule, now: MonotonicTime) -> Verdict {
     return :send
   }
 
-  @refused += 1
+  @refused = @refused.checked_add(1) else count_is_full()
   if rule.slip_ratio > 0 and @refused % rule.slip_ratio == 0 { :slip } else { :drop }
 }

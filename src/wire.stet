@@ -7,6 +7,7 @@
 const query_marker: u8 = 'Q'
 const reply_marker: u8 = 'R'
 const header_size = 6
+const answer_offset = 5
 const max_name_size = 255
 
 pub const max_query_size = header_size + max_name_size
@@ -30,12 +31,11 @@ pub data Query { id: u32, record_type: RecordType, name: Text }
 
 // The part of a reply that follows the id, which is the same for everyone who asks.
 pub type Answer { pub readonly bytes: List<u8> }
+  claim 1 <= @bytes.size <= max_reply_size - answer_offset
+  claim @bytes[0] != Status.truncated.code
 
 pub const no_such_name = Answer { bytes: [Status.no_such_name.code] }
 pub const no_records = Answer { bytes: [Status.no_records.code] }
-
-// Stands in for an answer that was refused, and tells the client to ask again over TCP.
-pub const truncated = Answer { bytes: [Status.truncated.code] }
 
 // Returns none if the reply would be over `max_reply_size`.
 pub fn Answer.of_records(values: [List<u8>]) -> Answer? {
@@ -43,7 +43,7 @@ pub fn Answer.of_records(values: [List<u8>]) -> Answer? {
   for value in values {
     bytes.put_be16(try u16.of(value.size))
     bytes.extend(value)
-    if 5 + bytes.size > max_reply_size { return none }
+    if answer_offset + bytes.size > max_reply_size { return none }
   }
 
   Answer { bytes }
@@ -61,6 +61,8 @@ pub fn parse_name(bytes: [u8]) -> Text? {
 
 // A reply never parses as a query, so two servers can't be set to answer each other for ever.
 pub fn parse_query(packet: [u8]) -> Query? {
+  claim if result is not none { packet.size > header_size and packet[0] == 'Q' }
+
   if packet.size <= header_size or packet[0] != query_marker { return none }
   Query {
     id: try packet.be32(1),
@@ -70,8 +72,18 @@ pub fn parse_query(packet: [u8]) -> Query? {
 }
 
 pub fn reply(id: u32, answer: Answer) -> List<u8> {
+  claim result.size == answer_offset + answer.bytes.size and result[answer_offset..] == answer.bytes
+
   var bytes: List<u8> = [reply_marker]
   bytes.put_be32(id)
   bytes.extend(answer.bytes)
+  bytes
+}
+
+// Stands in for an answer that was refused, and tells the client to ask again over TCP.
+pub fn truncated_reply(id: u32) -> List<u8> {
+  var bytes: List<u8> = [reply_marker]
+  bytes.put_be32(id)
+  bytes.push(Status.truncated.code)
   bytes
 }

@@ -23,7 +23,7 @@ test "a reply has the id, a status and each record" {
   expect reply(0x0102_0304, answer) == ['R', 1, 2, 3, 4, 0, 0, 2, 'h', 'i', 0, 1, '!']
   expect reply(7, no_such_name) == ['R', 0, 0, 0, 7, 1]
   expect reply(7, no_records) == ['R', 0, 0, 0, 7, 2]
-  expect reply(7, truncated) == ['R', 0, 0, 0, 7, 3]
+  expect truncated_reply(7) == ['R', 0, 0, 0, 7, 3]
 }
 
 test "a reply has at most 4096 bytes" {
