@@ -19,7 +19,11 @@ type WindowLength = Duration where 0s < it <= 8784h
 // Answers lookups from a zone file, and limits the identical answers that a network gets over UDP.
 data Options is cli.Cli {
   listen: net.Address,  // where to listen, for both UDP and TCP
-  zone: cli.File,  // the records to serve
+  zone: cli.File,       // the records to serve
+  limiting: LimitOptions,
+}
+
+data LimitOptions is cli.Cli {
   limit: AnswerLimit = 5,  // how many identical answers a network gets in any one window
   window: WindowLength = 1s,  // the length of the sliding window
   slip: SlipRatio = 2,  // every nth refused answer gets a truncated reply, or 0 for none
@@ -28,7 +32,7 @@ data Options is cli.Cli {
   table_size: TableSize = 100_000,  // the most entries that the table of counts holds
 }
 
-fn Options.policy(self) -> Policy {
+fn LimitOptions.policy(self) -> Policy {
   Policy {
     prefixes: Prefixes { ipv4: @ipv4_prefix, ipv6: @ipv6_prefix },
     rule: Rule {
@@ -59,7 +63,7 @@ fn main() -> u8 {
     port => Console.line("listening on {address.line_with_port(port)}"),
     connection => stream.handle_connection(edit connection, records),
     stream.send_no_goodbye,
-    background: () => serve_datagrams(socket, records, options.policy()),
+    background: () => serve_datagrams(socket, records, options.limiting.policy()),
   )
   if has_listened { 0 } else { 1 }
 }

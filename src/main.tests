@@ -52,6 +52,15 @@ test "a bad zone file stops the server from starting, and its line is named" {
   })
 }
 
+test "each option reaches the policy" {
+  words = "--limit 100 --window 3s --slip 4 --ipv4-prefix 5 --ipv6-prefix 6 --table-size 7"
+  expect cli.parse<LimitOptions>("resolver", words.words().list()).policy() == Policy {
+    prefixes: Prefixes { ipv4: 5, ipv6: 6 },
+    rule: Rule { limit: WindowLimit { n: 100, per: 3s, exact: 4096 }, slip_ratio: 4 },
+    max_entries: 7,
+  }
+}
+
 test "an option that's out of range is refused" {
   scenarios.run(main, autostart: false, files: [("zone", zone_text)], () => {
     expect run_command("--listen 127.0.0.1:0 --zone zone").exit_code == 2
