@@ -22,3 +22,18 @@
 5. The table of counts never holds more than its configured number of entries.
 6. A real client can always get its whole answer over a stream, whatever is forged in its name.
 7. No datagram stops the server, and one that isn't a query gets no reply.
+
+## Other rules
+- Only a full answer that's sent over UDP uses up the allowance. Dropped answers, truncated replies
+  and answers over TCP don't. An answer stops counting when it's exactly one window old.
+- "No such name" and "no records of that type" are limited like any other answer.
+- With a limit over 4096, an answer may count for up to 1/4096 of the window, plus 1 ms, too long.
+  So a network may be refused a little early, but never gets more than the limit.
+- An IPv4 client of an IPv6 socket counts as IPv4.
+- Counts are kept in memory, so a restart forgets them.
+- The server doesn't start if any line of the zone is bad, or if the records of one name and type
+  don't fit in a reply. So a truncated reply always means that the limit was reached.
+- Records are sent in the file's order, and a repeated line is sent twice. A name exists only if it
+  has a line of its own.
+- A TCP connection is closed after 30 s of silence, or if a query takes over 10 s to arrive.
+- The limit can't be 0, and nor can the port.

@@ -1,3 +1,87 @@
 # resolver
 
-A name server for a small lookup protocol over UDP. It answers from a zone file.
+A name server for a small lookup protocol, which is hard to use for reflecting floods. It answers
+from a zone file, and counts the identical answers that it sends to each client network over UDP.
+Over the limit it drops them, except that every nth gets a short truncated reply. That tells a real
+client to ask again over TCP, which has no such limit.
+
+## Running it
+
+    stet build
+    tmp/main --listen 127.0.0.1:5300 --zone example.zone --limit 2 --window 1m
+
+| Option | Default | Meaning |
+|-|-|-|
+| `--listen HOST:PORT` | required | The address for both UDP and TCP. `[::]:PORT` takes both families. |
+| `--zone PATH` | required | The zone file, which is read once at the start. |
+| `--limit N` | 5 | How many identical answers a network gets in any one window. |
+| `--window TIME` | 1s | The length of the sliding window. |
+| `--slip N` | 2 | Every nth refused answer gets a truncated reply. With 0, none does. |
+| `--ipv4-prefix N` | 24 | How many leading bits make an IPv4 network. |
+| `--ipv6-prefix N` | 56 | How many leading bits make an IPv6 network. |
+| `--table-size N` | 100000 | The most counts to keep. Set it above the number that are in use in one window. |
+
+A full table of the default size took about 20 MB. An entry also keeps the time of each answer in
+its window, so a high limit can take more. SIGTERM stops the server. It exits with 2 for a bad
+option or zone file, and with 1 if it can't listen.
+
+In another bash shell, ask four times over UDP, and then over TCP:
+
+    exec 3<>/dev/udp/127.0.0.1/5300 4<>/dev/tcp/127.0.0.1/5300
+    show() { echo "reply:$(timeout 1 dd bs=4098 count=1 status=none | od -An -tx1 -w32)"; }
+    for i in 1 2 3 4; do printf 'Q\0\0\0\7\1www.example' >&3; show <&3; done
+    printf '\0\21Q\0\0\0\7\1www.example' >&4; show <&4
+
+Two are answered, one is dropped, one is truncated, and the stream gets the whole answer:
+
+    reply: 52 00 00 00 07 00 00 04 c0 00 02 01 00 04 c0 00 02 02
+    reply: 52 00 00 00 07 00 00 04 c0 00 02 01 00 04 c0 00 02 02
+    reply:
+    reply: 52 00 00 00 07 03
+    reply: 00 12 52 00 00 00 07 00 00 04 c0 00 02 01 00 04 c0 00 02 02
+
+## The zone file
+Each line is `NAME TYPE VALUE`, as in [example.zone](example.zone), or is blank, or begins with `#`.
+The type is `ipv4`, `ipv6` or `text`, and a text is the rest of its line. A name is up to 255
+letters, digits, `-` and `_`, with single dots between them, and its case is ignored.
+
+## The protocol
+Numbers are big-endian. Over TCP, each message follows its size in two bytes.
+
+    query:  'Q', id (4 bytes), type (1 byte), name
+    reply:  'R', id (4 bytes), status (1 byte), records
+    record: size (2 bytes), value
+
+- The types are 1 for ipv4, 2 for ipv6 and 3 for text. An address is its 4 or 16 bytes.
+- The statuses are 0 for found, 1 for no such name, 2 for no records of that type, and 3 for
+  truncated. Only 0 has records. A reply has at most 4096 bytes.
+- Anything that isn't a query gets no reply, and over TCP it closes the connection.
+
+## What's proved, and what's tested
+A *count* is the table's entry for one network and one answer. The rules about a count hold from
+when it enters the table until it leaves. It's found by a secret 64-bit hash, so two could share an
+entry by a very small chance.
+
+Proved:
+- No count lets more full answers through than the limit, in any period of a window's length. With
+  a limit of up to 4096, no answer is refused while its count has room.
+- Two addresses share a network exactly when they're of one family and their leading bits agree.
+  One network and one answer always lead to the same count.
+- A refused answer gets a truncated reply exactly when its refused count is a multiple of the slip
+  ratio, and never if the ratio is 0.
+- A truncated reply carries no records, and is never larger than its query.
+- The table never holds more than its configured number of entries. A query leaves every other
+  count as it was, except that a full table may forget it.
+- A datagram that doesn't parse as a query gets no reply, and no UDP reply parses as a query.
+- Working out a datagram's reply can't panic, short of 2^63 refusals in one count.
+
+Only tested:
+- Reading the options, the zone file and a query's fields, finding the right records, and repeating
+  the id.
+- That a network's later bits are cleared, that different networks and answers get different counts,
+  and that a full table forgets just the count that was least recently asked for.
+- That the limiter is given the real sender and time, and that the reply goes to that sender.
+- Everything over TCP, including that it's answered during a UDP flood, and shutting down.
+
+The tests compare the limiter with a plain model, run the whole server on a simulated network, and
+flood the built program on real sockets (test/run.stet).
