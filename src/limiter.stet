@@ -85,12 +85,9 @@ pub fn Limiter.judge(edit self, client: Addr, answer: Answer, now: MonotonicTime
   index = @find_or_add(key)
   spec before = @tallies
   verdict = @tallies.value(index).judge(@policy.rule, now)
-  prove lru.has_same_entries_except_value_at(@tallies, before, index)
   proof lru.value_of_after_update(@tallies, before, index, key)
   prove every other: u64 {
     other == key or identical(lru.value_of(@tallies, other), lru.value_of(before, other))
-  } by {
-    lru.value_of_after_update(@tallies, before, index, other)
   }
 
   verdict
