@@ -61,6 +61,14 @@ test "each option reaches the policy" {
   }
 }
 
+test "the defaults are those in README.md" {
+  expect cli.parse<LimitOptions>("resolver", []).policy() == Policy {
+    prefixes: Prefixes { ipv4: 24, ipv6: 56 },
+    rule: Rule { limit: WindowLimit { n: 5, per: 1s, exact: 4096 }, slip_ratio: 2 },
+    max_entries: 100_000,
+  }
+}
+
 test "an option that's out of range is refused" {
   scenarios.run(main, autostart: false, files: [("zone", zone_text)], () => {
     expect run_command("--listen 127.0.0.1:0 --zone zone").exit_code == 2
@@ -70,6 +78,17 @@ test "an option that's out of range is refused" {
       result = run_command("--listen 127.0.0.1:8090 --zone zone --{option}")
       expect result.exit_code == 2 and result.stderr.contains(option.cut(' ').0)
     }
+  })
+}
+
+test "the server runs with the smallest and the largest of every option" {
+  options = each(
+    "--limit 1 --window 1us --slip 0 --ipv4-prefix 0 --ipv6-prefix 0 --table-size 1",
+    "--limit 2147483647 --window 8784h --slip {Int.max_value()} --ipv4-prefix 32"
+      + " --ipv6-prefix 128 --table-size {Int.max_value()}",
+  )
+  with_server(options.words().list(), () => {
+    for _ in 0..2 { expect send(query("www")) == www_reply }
   })
 }
 
