@@ -19,9 +19,16 @@ pub type Tally {
 // The latest time that the tally has been given. It stands in for a time that runs backward.
 spec fn Tally.latest(self) -> Int { @window.last_seen_micros() }
 
-// How many full answers are less than a window old at `time`.
-spec fn recent_count(sent_at: [Int], rule: Rule, time: Int) -> Int {
-  sent_at.count(sent => time - sent < rule.limit.per.micros())
+// How many full answers are less than `span` old at `time`.
+spec fn count_within(sent_at: [Int], span: Int, time: Int) -> Int {
+  sent_at.count(sent => time - sent < span)
+}
+
+// The longest that a full answer may count for. That's one window, and a little more under a limit
+// that's too large to keep the time of each answer.
+spec fn longest_memory(limit: WindowLimit) -> Int {
+  window = limit.per.micros()
+  if limit.n <= limit.exact { window } else { window + window / limit.exact + 1000 }
 }
 
 // No period of a window's length, wherever it ends, has more full answers than the limit.
@@ -31,15 +38,15 @@ pub spec fn is_never_flooded(sent_at: [Int], rule: Rule) -> Bool {
   }
 }
 
-// The window never forgets an answer early. Under a limit that it counts exactly, it never
-// remembers one for too long either.
+// The window never forgets an answer early, and never remembers one for too long.
 pub spec fn Tally.is_kept_by(self, rule: Rule) -> Bool {
-  @window.is_well_formed(rule.limit) and every time: Int {
+  limit = rule.limit
+  span = limit.per.micros() + rate_limit.merge_interval(limit)
+  @window.is_well_formed(limit) and @window.has_short_groups(limit) and every time: Int {
     if time >= @latest() {
-      recent_count(@sent_at, rule, time) <= @window.used_at(rule.limit, time)
-        and if rule.limit.n <= rule.limit.exact {
-          recent_count(@sent_at, rule, time) == @window.used_at(rule.limit, time)
-        }
+      count_within(@sent_at, limit.per.micros(), time) <= @window.used_at(limit, time)
+        and @window.taken_in_recent_groups(span, time)
+          <= count_within(@sent_at, longest_memory(limit), time)
     }
   }
 }
@@ -53,12 +60,13 @@ pub spec fn Tally.follows(
   verdict: Verdict,
 ) -> Bool {
   time = max(before.latest(), rate_limit.micros_of(now))
-  has_room = recent_count(before.sent_at, rule, time) < rule.limit.n
   @latest() == time
     and if verdict is :send {
-      has_room and @sent_at == before.sent_at + [time] and @refused == before.refused
+      count_within(before.sent_at, rule.limit.per.micros(), time) < rule.limit.n
+        and @sent_at == before.sent_at + [time]
+        and @refused == before.refused
     } else {
-      (not has_room or rule.limit.n > rule.limit.exact)
+      count_within(before.sent_at, longest_memory(rule.limit), time) >= rule.limit.n
         and @sent_at == before.sent_at
         and @refused == before.refused + 1
         and (verdict is :slip) == (rule.slip_ratio != 0 and @refused % rule.slip_ratio == 0)
@@ -95,6 +103,18 @@ pub fn Tally.judge(edit self, rule: Rule, now: MonotonicTime) -> Verdict {
     )
   } by {
     rate_limit.take_counts_once(before, @window, rule.limit, now, 1, time)
+  }
+
+  spec span = rule.limit.per.micros() + rate_limit.merge_interval(rule.limit)
+  prove span <= longest_memory(rule.limit)
+  proof rate_limit.used_within_recent_groups(before, rule.limit, rate_limit.micros_of(now))
+  proof rate_limit.take_merges_only_nearby(before, @window, rule.limit, now, 1, span, 0)
+  prove every time: Int {
+    @window.taken_in_recent_groups(span, time)
+      <= before.taken_in_recent_groups(span, time)
+        + if decision is :allowed and time - @latest() < span { 1 } else { 0 }
+  } by {
+    rate_limit.take_merges_only_nearby(before, @window, rule.limit, now, 1, span, time)
   }
 
   if decision is :allowed {
