@@ -51,10 +51,61 @@ fn respond(
   }
 }
 
-// Returns when the task is canceled or the socket fails.
+// Returns when the task is canceled or the socket fails. Its claims say that each turn of the loop
+// receives one datagram, gives it to `respond`, and sends what that returns.
 pub fn serve(socket: net.Socket, zone: Zone, edit limiter: Limiter) {
-  // Nothing is sent but what `respond` has just returned.
-  claim before Udp.reply(_, _, sent) { last respond returned some(reply) and sent == reply }
+  claim never uses Udp except [Udp.receive, Udp.reply]
+
+  // Any query fits in the buffer, which has nothing left from the one before.
+  claim before Udp.receive(_, buffer, max_size) {
+    buffer.is_empty() and max_size >= wire.max_query_size
+  }
+
+  // A datagram is judged once, by its own bytes and its sender's address.
+  claim before respond(_, records, client, packet, _) {
+    identical(records, zone)
+      and last Udp.receive(_, received, _) returned :ok(_, sender)
+      and packet == received
+      and sender.endpoint() is some(endpoint)
+      and client == endpoint.address
+      and after respond returned _ { Udp.receive called }
+  }
+
+  // The time is the clock's, and is read after the datagram has arrived.
+  claim before respond(_, _, _, _, now) {
+    last Clock.monotonic returned time
+      and now == time
+      and after Udp.receive returned :ok(_, _) { Clock.monotonic called }
+  }
+
+  // Each datagram finds the counts as the one before left them.
+  claim before respond(counts, _, _, _, _) {
+    if respond never called {
+      identical(counts, old limiter)
+    } else {
+      last respond(left, _, _, _, _) returned _ and identical(counts, left)
+    }
+  }
+
+  // Nothing is sent but the reply to the latest datagram. It goes to that one's sender, only once.
+  claim before Udp.reply(_, to, sent) {
+    last respond returned some(reply)
+      and sent == reply
+      and last Udp.receive returned :ok(_, sender)
+      and to == sender
+      and after Udp.receive returned _ { respond called }
+      and after Udp.reply returned _ { respond called }
+  }
+
+  // No datagram with an address is skipped, and no reply is left unsent.
+  claim before Udp.receive {
+    after Udp.receive returned :ok(_, sender) { sender.endpoint() is none or respond called }
+      and after respond returned some(_) { Udp.reply called }
+  }
+
+  // Neither a datagram nor a reply that can't be sent ends the loop.
+  claim last Udp.receive returned :closed | :canceled | :malformed
+  claim never panics except [tally.count_is_full]
 
   var packet = List<u8>()
   loop {

@@ -43,6 +43,9 @@ fn LimitOptions.policy(self) -> Policy {
   }
 }
 
+// The loop that asks the limiter is the only code that sends a datagram.
+claim never uses Udp except [net.listen_udp, datagrams.serve]
+
 // The exit code is 2 for a bad option or zone file, and 1 for any other failure.
 fn main() -> u8 {
   options = cli.read<Options>("resolver") catch e { return cli.report(e) }

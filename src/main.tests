@@ -1,6 +1,9 @@
 // These tests run the real main on a simulated network and clock.
+import fake_net
 import tasks
-import server/scenarios { wait, checkpoint, run_command, send_sigterm, udp_connect_to, write_bytes }
+import server/scenarios {
+  wait, checkpoint, move_clock, run_command, send_sigterm, udp_connect_to, write_bytes,
+}
 
 with scenarios
 
@@ -10,7 +13,7 @@ const no_such_name_reply: List<u8> = ['R', 0, 0, 0, 7, 1]
 const truncated_reply: List<u8> = ['R', 0, 0, 0, 7, 3]
 
 fn with_server(options: [Str], scenario: fn()) {
-  var settings: List<Str> = ["--listen", "127.0.0.1:8090", "--zone", "zone"]
+  var settings: List<Str> = ["--listen", "[::]:8090", "--zone", "zone"]
   settings.extend(options)
   scenarios.run(main, settings: settings, files: [("zone", zone_text)], () => {
     udp_connect_to("udp", 8090)
@@ -23,6 +26,22 @@ fn query(name: Str) -> List<u8> { concat([['Q', 0, 0, 0, 7, 1], name]) }
 // Returns the reply, which is empty if there's none.
 fn send(packet: [u8], client: Str = "udp") -> List<u8> {
   write_bytes(client, packet, 100ms).bytes()
+}
+
+// Sends a query for www from each address in turn. Returns all that the server sends, with the
+// address that it's for, since the simulated network delivers nothing to a forged one.
+fn ask_from(addresses: [Str]) -> List<(Text, List<u8>)> {
+  earlier_count = Udp.reply.calls.size
+  for address in addresses {
+    fake_net.at(address)
+    expect Udp.send(net.listen_udp("::", 0), "::1", 8090, query("www")) == :sent
+    wait(1ms)
+  }
+
+  Udp.reply.calls[earlier_count..].map(call => {
+    recipient = call.args.to.endpoint() else panic("a UDP sender has an address")
+    ("{recipient.address}", call.args.bytes)
+  })
 }
 
 fn framed(message: [u8]) -> List<u8> { concat([u16(message.size).be_bytes(), message]) }
@@ -129,6 +148,33 @@ test "clients that ask at once share one allowance" {
     expect replies.count(reply => reply == www_reply) == 2
     expect replies.count(reply => reply == truncated_reply) == 2
     expect replies.count(reply => reply.is_empty()) == 2
+  })
+}
+
+test "each reply goes once to its own sender, and only that sender's network is counted" {
+  with_server(["--limit", "1", "--window", "1m"], () => {
+    expect ask_from(["192.0.2.1", "198.51.100.1", "192.0.2.2", "192.0.2.3"])
+      == [("192.0.2.1", www_reply), ("198.51.100.1", www_reply), ("192.0.2.3", truncated_reply)]
+  })
+}
+
+test "a reply that can't be sent doesn't stop the server" {
+  with_server([], () => {
+    Udp.reply.answer_next(each(:refused, :closed, :timed_out))
+    expect send(query("www")).is_empty()
+    expect send(query("www")) == www_reply
+  })
+}
+
+test "the window is timed from a datagram's arrival, and the date doesn't move it" {
+  with_server(["--limit", "1", "--window", "1m", "--slip", "1"], () => {
+    wait(50s)
+    expect send(query("www")) == www_reply
+    move_clock(each(-1h, 1h))
+    wait(59s)
+    expect send(query("www")) == truncated_reply
+    wait(1s)
+    expect send(query("www")) == www_reply
   })
 }
 
