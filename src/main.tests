@@ -158,6 +158,30 @@ test "each reply goes once to its own sender, and only that sender's network is 
   })
 }
 
+test "IPv6 clients are grouped by the IPv6 prefix" {
+  with_server(["--limit", "1", "--slip", "1", "--ipv6-prefix", "72"], () => {
+    expect ask_from(["2001:db8::1", "2001:db8::ff:0:0:2", "2001:db8::100:0:0:1", "2001:db9::1"])
+      == [
+        ("2001:db8::1", www_reply),
+        ("2001:db8::ff:0:0:2", truncated_reply),
+        ("2001:db8::100:0:0:1", www_reply),
+        ("2001:db9::1", www_reply),
+      ]
+  })
+}
+
+// As IPv6 addresses, these would all be in ::/56.
+test "an IPv4 client of an IPv6 socket counts as IPv4" {
+  with_server(["--limit", "1", "--slip", "1"], () => {
+    expect ask_from(["::ffff:192.0.2.1", "::ffff:192.0.3.1", "192.0.2.2", "::1"]) == [
+      ("192.0.2.1", www_reply),
+      ("192.0.3.1", www_reply),
+      ("192.0.2.2", truncated_reply),
+      ("::1", www_reply),
+    ]
+  })
+}
+
 test "a reply that can't be sent doesn't stop the server" {
   with_server([], () => {
     Udp.reply.answer_next(each(:refused, :closed, :timed_out))
