@@ -27,7 +27,7 @@ pub type Limiter { policy: Policy, secret: [u8; 16], tallies: Lru<u64, Tally> }
 
 // `secret` has to be unpredictable, or a forger could make two tallies share a key.
 pub fn Limiter.new(policy: Policy, secret: [u8; 16]) -> Limiter {
-  claim result.policy == policy
+  claim result.policy == policy and result.secret == secret and result.tallies.entries.is_empty()
 
   Limiter { policy, secret, tallies: Lru.new(policy.max_entries, max_weight: 0) }
 }

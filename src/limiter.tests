@@ -42,6 +42,15 @@ test "a flood keeps its entry while others come and go" {
   expect limiter.tallies.size() == 2
 }
 
+test "a count's key depends on every byte of the secret" {
+  limiter = new_limiter(1)
+  var secret = copy limiter.secret
+  secret[each(0..16)] ^= 1
+  client = address("192.0.2.1")
+  expect Limiter(limiter.policy, secret).key_for(client, wire.no_such_name)
+    != limiter.key_for(client, wire.no_such_name)
+}
+
 // The model below is written from the spec, and has each client's network written out by hand.
 table Client | address: Str       | network: Str {
   first      | "192.0.2.0"        | "a"

@@ -46,6 +46,14 @@ fn LimitOptions.policy(self) -> Policy {
 // The loop that asks the limiter is the only code that sends a datagram.
 claim never uses Udp except [net.listen_udp, datagrams.serve]
 
+// A limiter's secret is 16 bytes from the system's random source, so a forger can't aim at a count.
+claim before Limiter.new(_, secret) { last Random.bytes returned drawn and secret[..] == drawn }
+
+// The loop is given that limiter.
+claim before datagrams.serve(_, _, given) inside serve_datagrams {
+  last Limiter.new returned made and identical(given, made)
+}
+
 // The exit code is 2 for a bad option or zone file, and 1 for any other failure.
 fn main() -> u8 {
   options = cli.read<Options>("resolver") catch e { return cli.report(e) }
