@@ -37,14 +37,25 @@ fn Limiter.key_for(self, client: Addr, answer: Answer) -> u64 {
   siphash.siphash13(@secret, answer_hash, @policy.prefixes.network_of(client).bytes())
 }
 
-// Whether every tally but the one for `key` is as it was in `before`, or gave way in a full table.
+spec fn Limiter.has_forgotten(self, before: Limiter, key: u64) -> Bool {
+  lru.value_of(before.tallies, key) is not none and lru.value_of(@tallies, key) is none
+}
+
+// Whether every tally but the one for `key` is as it was in `before`. If `key` is new to a full
+// table, one of them may have given way.
 spec fn Limiter.leaves_others_alone(self, before: Limiter, key: u64) -> Bool {
-  was_full = before.tallies.entries.size == before.policy.max_entries
-  every other: u64 {
+  needs_room = lru.value_of(before.tallies, key) is none
+    and before.tallies.entries.size == before.policy.max_entries
+  (every other: u64 {
     other == key
       or identical(lru.value_of(@tallies, other), lru.value_of(before.tallies, other))
-      or (was_full and lru.value_of(@tallies, other) is none)
-  }
+      or (needs_room and @has_forgotten(before, other))
+  })
+    and every a: u64 {
+      every b: u64 {
+        if @has_forgotten(before, a) and @has_forgotten(before, b) { a == b }
+      }
+    }
 }
 
 // Returns the index of the tally for `key`, which is new if the table had none.
@@ -54,7 +65,12 @@ fn Limiter.find_or_add(edit self, key: u64) -> Int {
   claim identical(@tallies.entries[result].value, lru.value_of(old @tallies, key) else Tally.new())
   claim @leaves_others_alone(old self, key)
 
-  if @tallies.peek_index(key) is none { _ = @tallies.put(key, Tally.new(), weight: 0) }
+  if @tallies.peek_index(key) is none {
+    // `put` would make room by itself, but it doesn't claim to evict only one entry.
+    if @tallies.size() == @policy.max_entries { _ = @tallies.pop_oldest() }
+    _ = @tallies.put(key, Tally.new(), weight: 0)
+  }
+
   @tallies.find_index(key) else panic("the key is in the table")
 }
 

@@ -1,3 +1,4 @@
+import random
 import rate_limit { WindowLimit }
 import ./tally { SlipRatio }
 
@@ -42,6 +43,16 @@ test "a flood keeps its entry while others come and go" {
   expect limiter.tallies.size() == 2
 }
 
+test "a count is forgotten only after a whole table's worth of others" {
+  size = each(1, 2, 1000)
+  (other_count, verdict) = each((size - 1, Verdict.drop), (size, Verdict.send))
+  var limiter = new_limiter(1, max_entries: size)
+  for n in 0..size { expect limiter.ask("172.{n / 256}.{n % 256}.1") == :send }
+  expect limiter.ask("192.0.2.1") == :send
+  for n in 0..other_count { expect limiter.ask("10.{n / 256}.{n % 256}.1") == :send }
+  expect limiter.ask("192.0.2.1") == verdict
+}
+
 test "a count's key depends on every byte of the secret" {
   limiter = new_limiter(1)
   var secret = copy limiter.secret
@@ -66,7 +77,7 @@ type SmallRatio = Int where 0 <= it <= 3
 type Quarters = Int where 0 <= it <= 5
 type Step = ask(client: Client, is_known_name: Bool, times: Small) | pause(Quarters)
 
-type ModelEntry { key: (Text, Bool), sent_at: List<Int> = [], refused: Int = 0 }
+type ModelEntry { key: (Text, Text), sent_at: List<Int> = [], refused: Int = 0 }
 
 // `entries` has the least recently asked for first. Time is in quarters of a window.
 type Model {
@@ -77,7 +88,7 @@ type Model {
   entries: List<ModelEntry> = [],
 }
 
-fn Model.judge(edit self, key: (Text, Bool)) -> Verdict {
+fn Model.judge(edit self, key: (Text, Text)) -> Verdict {
   var entry = match @entries.find_where(each => each.key == key) {
     some(index) => @entries.remove(index)
     none => ModelEntry { key }
@@ -105,9 +116,37 @@ test "the limiter agrees with a plain model" (
       :ask(client, is_known_name, times) => for _ in 0..times {
         answer = if is_known_name { wire.no_records } else { wire.no_such_name }
         verdict = limiter.judge(address(client.address), answer, start + 250ms * model.now)
-        expect verdict == model.judge((client.network, is_known_name))
+        expect verdict == model.judge((client.network, "{is_known_name}"))
         expect limiter.tallies.size() == model.entries.size
       }
     }
+  }
+}
+
+fn answer_with(value: [u8]) -> Answer {
+  Answer.of_records([copy value]) else panic("a test's answer fits")
+}
+
+type MediumTable = Int where 5 <= it <= 60
+
+// There are 16 networks and 4 answers. Some are asked for much more often than others, so the order
+// of use differs from the order of arrival.
+test "the limiter agrees with the model over a long run that keeps the table full" (
+  limit: Small,
+  max_entries: MediumTable,
+  slip_ratio: SmallRatio,
+  seed: u64,
+) {
+  var limiter = new_limiter(limit, max_entries, slip_ratio)
+  var model = Model { limit, max_entries, slip_ratio }
+  var rng = random.new(seed)
+  for _ in 0..500 {
+    if rng.below(50) == 0 { model.now += 1 }
+    (network, host) = (rng.below(1 + rng.below(16)), rng.below(256))
+    client = if network % 2 == 0 { "10.0.{network}.{host}" } else { "a:0:0:{network}00::{host}" }
+    value = "answer {rng.below(4)}"
+    verdict = limiter.judge(address(client), answer_with(value), start + 250ms * model.now)
+    expect verdict == model.judge(("{network}", value))
+    expect limiter.tallies.size() == model.entries.size
   }
 }
