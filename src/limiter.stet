@@ -121,3 +121,25 @@ pub proof fn one_network_has_one_key(
   require first.bytes == second.bytes
   claim limiter.key_for(a, first) == limiter.key_for(b, second)
 }
+
+// Two networks, or two answers, share a tally only if the secret hash collides: it gives one value
+// for two different inputs.
+pub proof fn only_a_collision_shares_a_key(
+  limiter: Limiter,
+  a: Addr,
+  b: Addr,
+  first: Answer,
+  second: Answer,
+) {
+  require limiter.key_for(a, first) == limiter.key_for(b, second)
+  require limiter.policy.prefixes.network_of(a) != limiter.policy.prefixes.network_of(b)
+    or first.bytes != second.bytes
+
+  claim {
+    secret = limiter.secret
+    x = (siphash.siphash(secret, first.bytes), limiter.policy.prefixes.network_of(a).bytes())
+    y = (siphash.siphash(secret, second.bytes), limiter.policy.prefixes.network_of(b).bytes())
+    (first.bytes != second.bytes and x.0 == y.0)
+      or (x != y and siphash.siphash13(secret, x.0, x.1) == siphash.siphash13(secret, y.0, y.1))
+  }
+}

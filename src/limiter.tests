@@ -6,6 +6,10 @@ const start = MonotonicTime.distant_past() + 1h
 
 fn address(text: Str) -> Addr { addr.parse(text) else panic("a test's address is valid") }
 
+fn answer_with(value: [u8]) -> Answer {
+  Answer.of_records([copy value]) else panic("a test's answer fits")
+}
+
 fn new_limiter(limit: Int, max_entries: TableSize = 100, slip_ratio: SlipRatio = 0) -> Limiter {
   prefixes = Prefixes { ipv4: 24, ipv6: 56 }
   rule = Rule { limit: WindowLimit { n: limit, per: 1s }, slip_ratio }
@@ -51,6 +55,37 @@ test "a count is forgotten only after a whole table's worth of others" {
   expect limiter.ask("192.0.2.1") == :send
   for n in 0..other_count { expect limiter.ask("10.{n / 256}.{n % 256}.1") == :send }
   expect limiter.ask("192.0.2.1") == verdict
+}
+
+test "each bit of the prefix tells counts apart, and no later bit does" (
+  prefixes: Prefixes,
+  client: Addr,
+) {
+  limiter = Limiter(Policy { ..new_limiter(1).policy, prefixes }, [7; 16])
+  key = limiter.key_for(client, wire.no_such_name)
+  length: Int = if client is :v4(_) { prefixes.ipv4 } else { prefixes.ipv6 }
+  for bit in 0..client.bytes().size * 8 {
+    var bytes = client.bytes()
+    bytes[bit / 8] ^= u8(0x80) >> (bit % 8)
+    other = addr.from_bytes(bytes) else panic("its size is the same")
+    expect (limiter.key_for(other, wire.no_such_name) != key) == (bit < length)
+  }
+}
+
+test "the two families have their own counts, even with prefixes of 0" {
+  prefixes = Prefixes { ipv4: 0, ipv6: 0 }
+  var limiter = Limiter(Policy { ..new_limiter(1).policy, prefixes }, [7; 16])
+  verdicts = ["192.0.2.1", "2001:db8::1", "10.0.0.1", "::1"].map(client => limiter.ask(client))
+  expect verdicts == [:send, :send, :drop, :drop]
+}
+
+test "the largest answers have their own counts if they differ in any one byte" {
+  var limiter = new_limiter(1, max_entries: 5000)
+  for at in 0..4088 {
+    var value = List.filled(4088, u8('a'))
+    value[at] = 'b'
+    expect limiter.judge(address("192.0.2.1"), answer_with(value), start) == :send
+  }
 }
 
 test "a count's key depends on every byte of the secret" {
@@ -121,10 +156,6 @@ test "the limiter agrees with a plain model" (
       }
     }
   }
-}
-
-fn answer_with(value: [u8]) -> Answer {
-  Answer.of_records([copy value]) else panic("a test's answer fits")
 }
 
 type MediumTable = Int where 5 <= it <= 60

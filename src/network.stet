@@ -35,6 +35,28 @@ spec fn leading_bits_agree(prefixes: Prefixes, a: Addr, b: Addr) -> Bool {
   }
 }
 
+// `word` has `width` bits. This keeps the first `count` of them, and the rest are zero.
+spec fn with_later_bits_cleared(word: u64, width: Int, count: Int) -> u64 {
+  if count <= 0 {
+    0
+  } else if count >= width {
+    word
+  } else {
+    (word >> (width - count)) <<% (width - count)
+  }
+}
+
+// A network is its address with every bit past the prefix cleared.
+pub proof fn later_bits_are_cleared(prefixes: Prefixes, address: Addr) {
+  claim match (address, prefixes.network_of(address)) {
+    (:v4(word), :v4(kept)) => kept == with_later_bits_cleared(word, 32, prefixes.ipv4)
+    (:v6(high, low), :v6(kept_high, kept_low)) => kept_high
+        == with_later_bits_cleared(high, 64, prefixes.ipv6)
+      and kept_low == with_later_bits_cleared(low, 64, prefixes.ipv6 - 64)
+    else => false
+  }
+}
+
 // Two addresses share a network exactly when they're of one family and their leading bits agree.
 pub proof fn share_a_network_when_leading_bits_agree(prefixes: Prefixes, a: Addr, b: Addr) {
   claim (prefixes.network_of(a) == prefixes.network_of(b)) == leading_bits_agree(prefixes, a, b)
