@@ -37,6 +37,9 @@ fn respond(
     reply.size == 6 and reply.size <= packet.size
   }
 
+  // Either kind of reply repeats the query's id.
+  claim if result is some(reply) { reply[0] == 'R' and reply.be32(1) == packet.be32(1) }
+
   // No datagram can set two servers answering each other.
   claim if result is some(reply) { wire.parse_query(reply) is none }
 

@@ -53,15 +53,51 @@ fn is_label(label: [u8]) -> Bool {
   not label.is_empty() and label.all(c => c.is_letter() or c.is_digit() or c is '-' | '_')
 }
 
+// A name is up to 255 letters, digits, - and _, with single dots between them.
+spec fn is_name(bytes: [u8]) -> Bool {
+  bytes.size <= 255 and every label in bytes.parts('.') {
+    label.size >= 1 and every c in label { c is 'a'..='z' | 'A'..='Z' | '0'..='9' | '-' | '_' }
+  }
+}
+
+proof fn ascii_parts_make_ascii(bytes: [u8]) {
+  require every part in bytes.parts('.') {
+    every c in part { c < 128 }
+  }
+
+  claim every c in bytes { c < 128 }
+
+  if bytes.find('.') is some(dot) {
+    (first, rest) = (bytes[..dot], bytes[dot + 1..])
+    prove bytes == first + ['.'] + rest
+    parts_join(first, '.', rest)
+    ascii_parts_make_ascii(rest)
+  } else {
+    parts_one(bytes, '.')
+  }
+}
+
 // Returns the name in lower case, or none if it isn't a name.
 pub fn parse_name(bytes: [u8]) -> Text? {
+  claim (result is not none) == is_name(bytes)
+  claim if result is some(name) { name.bytes == bytes.lower_ascii() }
+
   if bytes.size > max_name_size or not bytes.split('.').all(is_label) { return none }
+  proof ascii_parts_make_ascii(bytes)
   (try bytes.utf8()).lower_ascii()
 }
 
 // A reply never parses as a query, so two servers can't be set to answer each other for ever.
 pub fn parse_query(packet: [u8]) -> Query? {
-  claim if result is not none { packet.size > header_size and packet[0] == 'Q' }
+  claim (result is not none)
+    == (packet.size > 6 and packet[0] == 'Q' and 1 <= packet[5] <= 3 and is_name(packet[6..]))
+  claim if result is some(query) {
+    packet.be32(1) == query.id
+      and packet[5] == query.record_type.code
+      and packet[6..].lower_ascii() == query.name.bytes
+  }
+
+  claim if result is not none { packet.size <= max_query_size }
 
   if packet.size <= header_size or packet[0] != query_marker { return none }
   Query {
@@ -73,6 +109,7 @@ pub fn parse_query(packet: [u8]) -> Query? {
 
 pub fn reply(id: u32, answer: Answer) -> List<u8> {
   claim result.size == answer_offset + answer.bytes.size and result[answer_offset..] == answer.bytes
+  claim result[0] == 'R' and result.be32(1) == id
 
   var bytes: List<u8> = [reply_marker]
   bytes.put_be32(id)
