@@ -15,15 +15,72 @@ pub const options = listener.Options {
   limits: tasks.Limits { cpu: :per_slice(10s), memory: 1 << 20 },
 }
 
+// Returns none if the next message is too large to be a query, and doesn't wait for its bytes.
+fn read_message(edit connection: listener.Connection) -> List<u8>? {
+  // It takes one message from the stream, however that was split, and nothing more.
+  claim if succeeds {
+    taken = connection.consumed[(old connection.consumed).size..]
+    taken.be16(0) is some(size) and match result {
+      some(message) => message.size == size and taken[2..] == message
+      none => size > wire.max_query_size
+    }
+  }
+
+  size = connection.read_exact(2).be16(0) else panic("two bytes were read")
+  if size > wire.max_query_size { return none }
+  connection.read_exact(size)
+}
+
+// Returns the bytes to send back, or none if the message isn't a query.
+fn respond(zone: Zone, message: [u8]) -> List<u8>? {
+  // Every query gets its whole answer, after the reply's size and the query's id.
+  claim match wire.parse_query(message) {
+    some(query) => result is some(sent)
+      and sent.size > 7
+      and sent.be16(0) is some(size)
+      and size == sent.size - 2
+      and sent[2] == 'R'
+      and sent.be32(3) == query.id
+      and sent[7..] == zone.answer(query).bytes
+    none => result is none
+  }
+
+  claim never panics
+
+  query = try wire.parse_query(message)
+  reply = wire.reply(query.id, zone.answer(query))
+  concat([u16(reply.size).be_bytes(), reply])
+}
+
 // Anything but a query closes the connection, since the client may be speaking another protocol.
 pub fn handle_connection(edit connection: listener.Connection, zone: Zone) {
+  // Each message is looked up in this zone, and its reply is sent once, before the next is read.
+  claim before respond(records, message) {
+    identical(records, zone) and last read_message returned some(received) and message == received
+  }
+
+  claim before listener.Connection.send(_, sent) {
+    last respond returned some(reply)
+      and sent == reply
+      and after read_message returned _ { respond called }
+      and after listener.Connection.send returned _ { read_message called }
+  }
+
+  claim before read_message {
+    after read_message returned _ { listener.Connection.send returned _ }
+  }
+
+  // It stops only at a message that isn't a query, or when the connection fails.
+  claim if succeeds {
+    last read_message returned none or last respond returned none
+  } else {
+    listener.Connection.read_exact failed _ or listener.Connection.send failed _
+  }
+
   loop {
     connection.mark_idle()
-    size = connection.read_exact(2).be16(0) else panic("two bytes were read")
-    if size > wire.max_query_size { return }
-    query = wire.parse_query(connection.read_exact(size)) else return
-    reply = wire.reply(query.id, zone.answer(query))
-    connection.send(concat([u16(reply.size).be_bytes(), reply]))
+    message = read_message(edit connection) else return
+    connection.send(respond(zone, message) else return)
   }
 }
 
