@@ -11,6 +11,10 @@
 - **When are two answers identical?** Here, when their bytes are the same apart from the id. A reply
   doesn't repeat the name, so all unknown names share one count, and so do names with the same
   records. Otherwise a forger could get around the limit by making names up.
+- **Who gets a stream when every slot is taken?** Here, a newcomer takes the slot of a client that's
+  idle or has stopped reading, and is turned away until there is one. Clients that keep asking and
+  reading keep their slots, so enough of them make an exception to rule 6. They need real addresses,
+  since a connection can't be forged. Should a connection have a longest life?
 
 ## Rules that must always hold
 1. Over UDP, no network is sent the same answer more often than the limit in any one window, and an
@@ -21,6 +25,7 @@
 4. A truncated reply carries no records, and is never larger than the query that it answers.
 5. The table of counts never holds more than its configured number of entries.
 6. A real client can always get its whole answer over a stream, whatever is forged in its name.
+   It may have to try again while other real clients hold every slot.
 7. No datagram stops the server, and one that isn't a query gets no reply.
 
 ## Other rules
@@ -35,5 +40,9 @@
   don't fit in a reply. So a truncated reply always means that the limit was reached.
 - Records are sent in the file's order, and a repeated line is sent twice. A name exists only if it
   has a line of its own.
-- A TCP connection is closed after 30 s of silence, or if a query takes over 10 s to arrive.
+- A TCP connection is closed after 30 s of silence, if a query takes over 10 s to arrive, or if a
+  reply has to wait 10 s for the client to read. When every slot is taken, a newcomer may take the
+  slot of one that's been silent for 5 s.
+- There are as many stream slots as the process's limits on files and memory allow. A client that's
+  turned away sees its connection closed, with no reply.
 - The limit can't be 0, and nor can the port.

@@ -11,6 +11,9 @@ pub const options = listener.Options {
   files_per_connection: 0,
   idle_timeout: 30s,
   request_read_timeout: 10s,
+  // With the defaults for these two, clients that sat idle or never read could hold every slot.
+  evict_when_full: :any_idle,
+  write_timeout: 10s,
   shutdown_timeout: 4s,
   limits: tasks.Limits { cpu: :per_slice(10s), memory: 1 << 20 },
 }

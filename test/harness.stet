@@ -42,27 +42,35 @@ pub fn Client.ask(self, name: Str) -> List<u8>? {
   @receive()
 }
 
-pub fn ask_over_tcp(port: net.Port, name: Str, expected: [u8], server: net.Host = "127.0.0.1") {
-  connection = net.connect(server, port)
+pub fn is_answered(connection: net.Conn, name: Str, expected: [u8]) -> Bool {
   connection.add(framed(query(name)))
   var received = List<u8>()
   while received.size < 2 + expected.size {
     received.extend(tasks.limit_waits(10s, () => connection.next()) else break)
   }
 
-  check(received == framed(expected), "a stream gets the whole answer")
+  received == framed(expected)
+}
+
+pub fn ask_over_tcp(port: net.Port, name: Str, expected: [u8], server: net.Host = "127.0.0.1") {
+  check(is_answered(net.connect(server, port), name, expected), "a stream gets the whole answer")
 }
 
 pub fn free_port() -> net.Port { settings.port("PORT") else panic("PORT isn't set") }
 
 // Runs `checks` while the server is listening, and then stops it.
-pub fn with_server<E>(zone: Str, options: [Text], checks: fn() fails E) {
+pub fn with_server<E>(
+  zone: Str,
+  options: [Text],
+  limits: List<exec.ResourceLimit> = [],
+  checks: fn() fails E,
+) {
   program = Env.get("PROGRAM") else panic("PROGRAM isn't set")
   io.save("zone", zone)
   var arguments: List<Text> = ["--zone=zone"]
   arguments.extend(options)
   command = exec.any_program(program, arguments)
-  :started(server) = exec.start(command, exec.Start { output: :pipe, error: :inherit })
+  :started(server) = exec.start(command, exec.Start { output: :pipe, error: :inherit, limits })
     else panic("the server didn't start")
   check(Exec.stream(server, :output)?.next() is not none, "the server starts")
   checks()
