@@ -18,7 +18,11 @@
 
 ## Rules that must always hold
 1. Over UDP, no network is sent the same answer more often than the limit in any one window, and an
-   answer that's within the limit is never refused.
+   answer that's within the limit is never refused. There are these exceptions:
+   - A count that a full table forgets, or that a restart does, starts again with a whole allowance.
+   - With a limit over 4096, an answer may count for up to 1/4096 of the window, plus 1 ms, too
+     long. So a network may be refused a little early, but never gets more than the limit.
+   - Two counts become one if their secret 64-bit hashes collide, so each may be refused early.
 2. Two addresses share a network exactly when they're of one family and their leading bits agree.
 3. Of the answers refused for one network and response, exactly those whose refused count is a
    multiple of the slip ratio get a truncated reply. A ratio of zero sends none.
@@ -32,10 +36,8 @@
 - Only a full answer that's sent over UDP uses up the allowance. Dropped answers, truncated replies
   and answers over TCP don't. An answer stops counting when it's exactly one window old.
 - "No such name" and "no records of that type" are limited like any other answer.
-- With a limit over 4096, an answer may count for up to 1/4096 of the window, plus 1 ms, too long.
-  So a network may be refused a little early, but never gets more than the limit.
 - An IPv4 client of an IPv6 socket counts as IPv4.
-- Counts are kept in memory, so a restart forgets them.
+- Counts are kept in memory, so a restart forgets them. Setting the system's date doesn't move them.
 - The server doesn't start if any line of the zone is bad, or if the records of one name and type
   don't fit in a reply. So a truncated reply always means that the limit was reached.
 - Records are sent in the file's order, and a repeated line is sent twice. A name exists only if it

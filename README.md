@@ -59,29 +59,47 @@ Numbers are big-endian. Over TCP, each message follows its size in two bytes.
 
 ## What's proved, and what's tested
 A *count* is the table's entry for one network and one answer. The rules about a count hold from
-when it enters the table until it leaves. It's found by a secret 64-bit hash, so two could share an
-entry by a very small chance.
+when it enters the table until it leaves, so one that's forgotten starts again with a whole
+allowance.
 
-Proved:
-- No count lets more full answers through than the limit, in any period of a window's length. With
-  a limit of up to 4096, no answer is refused while its count has room.
-- Two addresses share a network exactly when they're of one family and their leading bits agree.
-  One network and one answer always lead to the same count.
+Proved of the counts:
+- No count lets more full answers through than the limit, in any period of a window's length.
+- An answer is refused only if its count has had the limit's worth within the last window. With a
+  limit over 4096, that period is longer by up to 1/4096 of the window, plus 1 ms.
 - A refused answer gets a truncated reply exactly when its refused count is a multiple of the slip
   ratio, and never if the ratio is 0.
-- A truncated reply carries no records, and is never larger than its query.
+- A network is an address with every bit past the prefix cleared. Two addresses share one exactly
+  when they're of one family and their leading bits agree.
+- One network and one answer always lead to the same count. Different ones share a count only if a
+  64-bit SipHash collides, and its secret is 16 bytes from the system's random source. That a
+  collision is rare and can't be aimed at is taken on trust.
 - The table never holds more than its configured number of entries. A query leaves every other
-  count as it was, except that a full table may forget it.
-- A datagram that doesn't parse as a query gets no reply, and no UDP reply parses as a query.
-- Working out a datagram's reply can't panic, short of 2^63 refusals in one count.
+  count as it was, except that a full table may forget one to make room for a new one.
+
+Proved of the messages:
+- A message is taken as a query exactly when it has the form above, and its id, type and name are
+  read from it as that says. A reply repeats the id.
+- Each datagram that the server receives is judged once, by its sender's address, at a time that's
+  read from the steady clock after it arrived, and with the counts as the one before left them.
+- Its reply, if it has one, is sent once and to that sender. No other datagram is ever sent.
+- A datagram that isn't a query gets no reply, and no UDP reply is a query.
+- A truncated reply carries no records, and is never larger than its query.
+- The UDP loop ends only if receiving fails or the server is stopping. It can't panic, short of 2^63
+  refusals in one count.
+- Once a client has a stream, each query that's read from it is sent its whole answer, once and in
+  order. That ends only at a message that isn't a query, or when a read or a write fails.
+
+The proofs stop at the sockets, and don't cover running out of memory or time.
 
 Only tested:
-- Reading the options, the zone file and a query's fields, finding the right records, and repeating
-  the id.
-- That a network's later bits are cleared, that different networks and answers get different counts,
-  and that a full table forgets just the count that was least recently asked for.
-- That the limiter is given the real sender and time, and that the reply goes to that sender.
-- Everything over TCP, including that it's answered during a UDP flood, and shutting down.
+- Reading the options and their defaults, and that the limiter is given them and the 4096 above.
+- Reading the zone file, finding the right records, and laying them out in an answer.
+- That the count which a full table forgets is the one that was least recently asked for.
+- That an IPv4 client of an IPv6 socket counts as IPv4.
+- That a client can get a stream: during a UDP flood, and within about 10 s when every slot is held
+  by clients that are idle or don't read. Clients that keep asking can hold every slot.
+- A stream's timeouts, and shutting down.
 
-The tests compare the limiter with a plain model, run the whole server on a simulated network, and
-flood the built program on real sockets (test/run.stet).
+The tests compare the limiter with a plain model, and run the whole server on a simulated network.
+The scripts in test/ try the built program on real sockets: under a flood (run.stet), over IPv6
+(ipv6.stet), and with every stream slot taken (slots.stet).
