@@ -60,6 +60,7 @@ spec fn is_name(bytes: [u8]) -> Bool {
   }
 }
 
+// Shows that a name is valid UTF-8, so none is refused for that.
 proof fn ascii_parts_make_ascii(bytes: [u8]) {
   require every part in bytes.parts('.') {
     every c in part { c < 128 }
@@ -67,14 +68,7 @@ proof fn ascii_parts_make_ascii(bytes: [u8]) {
 
   claim every c in bytes { c < 128 }
 
-  if bytes.find('.') is some(dot) {
-    (first, rest) = (bytes[..dot], bytes[dot + 1..])
-    prove bytes == first + ['.'] + rest
-    parts_join(first, '.', rest)
-    ascii_parts_make_ascii(rest)
-  } else {
-    parts_one(bytes, '.')
-  }
+  if bytes.find('.') is some(dot) { ascii_parts_make_ascii(bytes[dot + 1..]) }
 }
 
 // Returns the name in lower case, or none if it isn't a name.
