@@ -5,23 +5,41 @@ import tasks
 import ./harness { ask_over_tcp, framed, query, text_reply }
 
 const client_count = 200
-const batch_size = 5000
+const largest_text = "t".repeat(4088)
+
+// What the other clients do all the while.
+type Load = small_answers | large_answers | datagrams
 
 // Sends a batch of queries, reads their answers, and repeats until the task is canceled.
-fn keep_asking(port: net.Port) {
+fn keep_asking(port: net.Port, name: Str, text: Str, batch_size: Int) {
   connection = net.connect("127.0.0.1", port)
-  batch = framed(query("www")).repeat(batch_size)
+  batch = framed(query(name)).repeat(batch_size)
   loop {
     connection.add(batch)
-    var unread = framed(text_reply("hi")).size * batch_size
+    var unread = framed(text_reply(text)).size * batch_size
     while unread > 0 {
       unread -= (connection.next() else panic("a busy client is cut off")).size
     }
   }
 }
 
-fn keep_busy(port: net.Port) {
-  tasks.each_index(client_count, _ => keep_asking(port)) catch e {
+// Sends from the newcomers' own address, until the task is canceled.
+fn keep_flooding(port: net.Port) {
+  socket = net.listen_udp("127.0.0.1", 0)
+  packet = query("big")
+  while tasks.sleep(1ms) is :woke {
+    for _ in 0..50 { _ = Udp.send(socket, "127.0.0.1", port, packet) }
+  }
+}
+
+fn keep_busy(port: net.Port, loads: [Load]) {
+  tasks.each_index(client_count, index => {
+    match loads[index % loads.size] {
+      :small_answers => keep_asking(port, "www", "hi", 5000)
+      :large_answers => keep_asking(port, "big", largest_text, 50)
+      :datagrams => keep_flooding(port)
+    }
+  }) catch e {
     if not tasks.is_canceled() { panic("a busy client failed: {e}") }
   }
 }
@@ -29,13 +47,22 @@ fn keep_busy(port: net.Port) {
 fn check_newcomers(port: net.Port) {
   for _ in 0..5 {
     _ = tasks.sleep(300ms)
-    ask_over_tcp(port, "www", text_reply("hi"))
+    ask_over_tcp(port, "big", text_reply(largest_text))
   }
 }
 
 fn main() {
   port = harness.free_port()
-  harness.with_server("www text hi", ["--listen=127.0.0.1:{port}"], () => {
-    tasks.cancel_when(() => check_newcomers(port), () => keep_busy(port))
-  })
+  var mixes: List<List<Load>> = Load.all.map(load => [load])
+  mixes.push(copy Load.all)
+  for loads in mixes {
+    Log.line("trying {loads}")
+    harness.with_server(
+      "www text hi\nbig text {largest_text}",
+      ["--listen=127.0.0.1:{port}"],
+      () => {
+        tasks.cancel_when(() => check_newcomers(port), () => keep_busy(port, loads))
+      },
+    )
+  }
 }
