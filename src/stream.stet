@@ -14,6 +14,8 @@ pub const options = listener.Options {
   // With the defaults for these two, clients that sat idle or never read could hold every slot.
   evict_when_full: :any_idle,
   write_timeout: 10s,
+  // A query takes almost no work, so a newcomer needn't wait in line behind busy clients.
+  queues_new_callers: false,
   shutdown_timeout: 4s,
   limits: tasks.Limits { cpu: :per_slice(10s), memory: 1 << 20 },
 }
