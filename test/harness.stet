@@ -63,6 +63,7 @@ pub fn with_server<E>(
   zone: Str,
   options: [Text],
   limits: List<exec.ResourceLimit> = [],
+  variables: List<exec.EnvVar> = [],
   checks: fn() fails E,
 ) {
   program = Env.get("PROGRAM") else panic("PROGRAM isn't set")
@@ -70,8 +71,8 @@ pub fn with_server<E>(
   var arguments: List<Text> = ["--zone=zone"]
   arguments.extend(options)
   command = exec.any_program(program, arguments)
-  :started(server) = exec.start(command, exec.Start { output: :pipe, error: :inherit, limits })
-    else panic("the server didn't start")
+  start = exec.Start { output: :pipe, error: :inherit, limits, settings: variables }
+  :started(server) = exec.start(command, start) else panic("the server didn't start")
   check(Exec.stream(server, :output)?.next() is not none, "the server starts")
   checks()
   check(exec.stop(server, :term, 10s) is :exited(0), "the server stops cleanly")
