@@ -20,6 +20,10 @@ pub const options = listener.Options {
   limits: tasks.Limits { cpu: :per_slice(10s), memory: 1 << 20 },
 }
 
+// The listener works out how many slots fit from `memory_per_connection`, but only enforces
+// `limits`. So no connection may be allowed more memory than was set aside for it.
+claim options.limits.memory <= options.memory_per_connection
+
 // Returns none if the next message is too large to be a query, and doesn't wait for its bytes.
 fn read_message(edit connection: listener.Connection) -> List<u8>? {
   // It takes one message from the stream, however that was split, and nothing more.
