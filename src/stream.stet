@@ -7,8 +7,12 @@ import server/listener
 import ./wire
 import ./zone { Zone }
 
+// A connection holds back up to 64 KB of replies, in a buffer that may grow to twice that.
+const max_connection_memory = 256 << 10
+
 pub const options = listener.Options {
   files_per_connection: 0,
+  memory_per_connection: max_connection_memory,
   idle_timeout: 30s,
   request_read_timeout: 10s,
   // With the defaults for these two, clients that sat idle or never read could hold every slot.
@@ -17,7 +21,7 @@ pub const options = listener.Options {
   // A query takes almost no work, so a newcomer needn't wait in line behind busy clients.
   queues_new_callers: false,
   shutdown_timeout: 4s,
-  limits: tasks.Limits { cpu: :per_slice(10s), memory: 1 << 20 },
+  limits: tasks.Limits { cpu: :per_slice(10s), memory: max_connection_memory },
 }
 
 // The listener works out how many slots fit from `memory_per_connection`, but only enforces

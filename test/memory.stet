@@ -5,19 +5,22 @@ import net
 import tasks
 import ./harness { check, framed, query, text_reply }
 
-const largest_text = "t".repeat(4088)
+// The last is the largest. Answers of the other sizes make a connection's buffer grow the furthest.
+const text_sizes = [900, 1825, 3650, 4088]
 
-// The answers to this many come to 12 MB, which is more than the system will buffer.
-const query_count = 3000
+// Each client asks for this many bytes, which is more than the system will buffer.
+const bytes_per_client = 12_000_000
 
 // As many clients as this would need more than all of the server's memory.
 const client_count = 300
+
+fn text_of(size: Int) -> Text { "t".repeat(size) }
 
 fn admitted_clients(port: net.Port) -> List<net.Conn> {
   var clients = List<net.Conn>()
   while clients.size < client_count {
     client = net.connect("127.0.0.1", port)
-    is_admitted = harness.is_answered(client, "big", text_reply(largest_text)) catch _ { false }
+    is_admitted = harness.is_answered(client, "n900", text_reply(text_of(900))) catch _ { false }
     if not is_admitted { break }
     clients.push(client)
   }
@@ -26,10 +29,11 @@ fn admitted_clients(port: net.Port) -> List<net.Conn> {
 }
 
 // Waits before it reads, so that the server has to hold answers back for every client at once.
-fn check_late_reader(client: net.Conn) {
-  client.add(framed(query("big")).repeat(query_count))
+fn check_late_reader(client: net.Conn, size: Int) {
+  query_count = bytes_per_client / size
+  client.add(framed(query("n{size}")).repeat(query_count))
   _ = tasks.sleep(1s)
-  var unread = framed(text_reply(largest_text)).size * query_count
+  var unread = framed(text_reply(text_of(size))).size * query_count
   while unread > 0 {
     unread -= (client.next() else panic("a client is cut off")).size
   }
@@ -40,13 +44,15 @@ fn check_late_reader(client: net.Conn) {
 fn main() {
   port = harness.free_port()
   harness.with_server(
-    "big text {largest_text}",
+    text_sizes.map(size => "n{size} text {text_of(size)}\n").join(""),
     ["--listen=127.0.0.1:{port}"],
     variables: [exec.EnvVar { name: "STET_MEMORY", value: "16M" }],
     () => {
       clients = admitted_clients(port)
       check(clients.size >= 10, "the first clients are let in")
-      tasks.each_index(clients.size, index => check_late_reader(clients[index]))
+      tasks.each_index(clients.size, index => {
+        check_late_reader(clients[index], text_sizes[index % text_sizes.size])
+      })
     },
   )
 }
