@@ -67,6 +67,18 @@ fn respond(zone: Zone, message: [u8]) -> List<u8>? {
 
 // Anything but a query closes the connection, since the client may be speaking another protocol.
 pub fn handle_connection(edit connection: listener.Connection, zone: Zone) {
+  // Nothing else reads from the stream or writes to it.
+  claim never uses network except [listener.Connection.read_exact, listener.Connection.send]
+
+  // Each message begins where the one before it ended, so none is skipped.
+  claim before read_message(unread) {
+    if read_message never called {
+      unread.consumed == old connection.consumed
+    } else {
+      last read_message(left) returned _ and unread.consumed == left.consumed
+    }
+  }
+
   // Each message is looked up in this zone, and its reply is sent once, before the next is read.
   claim before respond(records, message) {
     identical(records, zone) and last read_message returned some(received) and message == received
