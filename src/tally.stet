@@ -77,6 +77,9 @@ pub fn Tally.new() -> Tally {
   claim result.sent_at == [] and result.refused == 0
   claim every rule: Rule { result.is_kept_by(rule) }
 
+  // It has seen no time yet, so it goes by the clock from its first answer.
+  claim result.latest() == rate_limit.micros_of(MonotonicTime.distant_past())
+
   Tally { window: Window.new() }
 }
 
