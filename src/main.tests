@@ -254,3 +254,24 @@ test "SIGTERM stops the server at once, even with an idle stream" {
     expect since.exit_codes() == [0] and checkpoint().at - since.at < 1000
   })
 }
+
+test "the server exits with 1 if it can't listen for either protocol" {
+  scenarios.run(main, autostart: false, files: [("zone", zone_text)], () => {
+    if each(true, false) {
+      Udp.listen.answer_next(:failed(:in_use))
+    } else {
+      Net.listen.answer_next(:failed(:in_use))
+    }
+
+    expect run_command("--listen 127.0.0.1:8090 --zone zone").exit_code == 1
+  })
+}
+
+test "the server exits with 1 if its UDP socket fails, and doesn't go on with only the stream" {
+  with_server([], () => {
+    since = checkpoint()
+    Udp.receive.answer_next(:closed)
+    _ = ask_from(["192.0.2.1"])  // The server is already waiting, so it's the next call that fails.
+    expect since.exit_codes() == [1]
+  })
+}
