@@ -1,4 +1,5 @@
 // These tests run the real handler and options on a simulated network, but with only a few slots.
+import fake_net
 import server/scenarios { wait, write_bytes }
 
 with scenarios
@@ -71,6 +72,24 @@ test "clients that keep asking keep their slots" {
       expect not is_answered("newcomer-{round}")
       wait(4s)
     }
+  })
+}
+
+// Returns the connection if the server answers on it.
+fn get_slot_from(address: Str) -> net.Conn? {
+  fake_net.at(address)
+  connection = net.connect("127.0.0.1", 8090)
+  connection.add(framed_query)
+  if (connection.next() catch _ { none }) is none { none } else { connection }
+}
+
+test "one private address can take every slot, but one Internet address can't" {
+  (address, expected) = each(("10.0.0.1", slot_count), ("8.8.8.8", slot_count - 1))
+  scenarios.run(serve_few, () => {
+    holders = List.filled_by(slot_count, _ => get_slot_from(address))
+    expect holders.count(holder => holder is not none) == expected
+    expect (get_slot_from("9.9.9.9") is not none) == (expected < slot_count)
+    expect holders.size == slot_count  // They're open until here.
   })
 }
 
