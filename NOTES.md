@@ -6,15 +6,24 @@
   window, a client that's refused once in each window would never be told to use the stream.
 - **What gives way when the table is full?** The entry that was least recently asked for is
   forgotten, and starts again with a whole allowance and a refused count of zero. So the table's
-  bound wins over rules 1 and 3. A forger has to send a whole table's worth of other queries, and
-  none for the victim, to win one more allowance.
+  bound wins over rules 1 and 3. A forger who goes round more pairs of network and answer than the
+  table holds is never refused, and if the zone has that many answers, one victim can be in every
+  pair. Each round wins a new allowance for every pair, which matters most with a long window or a
+  small table. The alternative is to refuse new pairs while the table is full of live ones, which
+  would let a forger send every new client to the stream.
+- **What if the table doesn't fit in memory?** The spec bounds only its entries, so the operator has
+  to size it, by the figures in README.md. If it's too large, forged queries can use up the memory,
+  which ends the stream or the process and breaks rules 6 and 7. Should the server refuse to start
+  with such a table, or forget counts early when memory is short?
 - **When are two answers identical?** Here, when their bytes are the same apart from the id. A reply
   doesn't repeat the name, so all unknown names share one count, and so do names with the same
   records. Otherwise a forger could get around the limit by making names up.
 - **Who gets a stream when every slot is taken?** Here, a newcomer takes the slot of a client that's
-  idle or has stopped reading, and is turned away until there is one. Clients that keep asking and
-  reading keep their slots, so enough of them make an exception to rule 6. They need real addresses,
-  since a connection can't be forged. Should a connection have a longest life?
+  idle or has stopped reading, and is turned away until there is one. A query every 4 s keeps a
+  slot, even unread while the system can buffer its answer, so enough such clients make an exception
+  to rule 6. They need real addresses, since a connection can't be forged, but few: one private
+  address can take all but a few spare slots, and an Internet address half or more. Should a
+  connection have a longest life, or an address a smaller share?
 
 ## Rules that must always hold
 1. Over UDP, no network is sent the same answer more often than the limit in any one window, and an
@@ -29,7 +38,8 @@
 4. A truncated reply carries no records, and is never larger than the query that it answers.
 5. The table of counts never holds more than its configured number of entries.
 6. A real client can always get its whole answer over a stream, whatever is forged in its name.
-   It may have to try again while other real clients hold every slot.
+   It may have to try again while other real clients hold every slot. This rule and the next assume
+   that a full table fits in memory.
 7. No datagram stops the server, and one that isn't a query gets no reply.
 
 ## Other rules
@@ -45,6 +55,8 @@
 - A TCP connection is closed after 30 s of silence, if a query takes over 10 s to arrive, or if a
   reply has to wait 10 s for the client to read. When every slot is taken, a newcomer may take the
   slot of one that's been silent for 5 s.
-- There are as many stream slots as the process's limits on files and memory allow. A client that's
-  turned away sees its connection closed, with no reply.
+- There are as many stream slots as the process's limits on files and memory allow, which is at most
+  two for each MB. A client that's turned away sees its connection closed, with no reply.
+- A zone file is UTF-8, and may begin with a byte order mark. Spaces at the ends of a text are
+  dropped, and a text can't be empty.
 - The limit can't be 0, and nor can the port.

@@ -21,9 +21,18 @@ client to ask again over TCP, which has no such limit.
 | `--ipv6-prefix N` | 56 | How many leading bits make an IPv6 network. |
 | `--table-size N` | 100000 | The most counts to keep. Set it above the number that are in use in one window. |
 
-A full table of the default size took about 20 MB. An entry also keeps the time of each answer in
-its window, so a high limit can take more. SIGTERM stops the server. It exits with 2 for a bad
-option or zone file, and with 1 if it can't listen.
+Forged queries can fill the table, and give each entry the limit's worth of answers to remember. An
+entry keeps that memory after its window has passed. So choose `--table-size` so that the zone and a
+full table fit in half of the process's memory, since streams may use the other half. Nothing checks
+this, and once the table has used up the memory, no client gets a stream until a restart.
+
+| `--limit` | 1 | 5 | 100 | 1000 | 4096 |
+|-|-|-|-|-|-|
+| One entry, as measured | 180 B | 330 B | 3 KB | 21 KB | 88 KB |
+| So 100000 of them take | 18 MB | 33 MB | 300 MB | 2 GB | 9 GB |
+
+SIGTERM stops the server. It exits with 2 for a bad option or zone file, and with 1 if it can't
+listen or its UDP socket fails.
 
 In another bash shell, ask four times over UDP, and then over TCP:
 
@@ -84,22 +93,27 @@ Proved of the messages:
 - Its reply, if it has one, is sent once and to that sender. No other datagram is ever sent.
 - A datagram that isn't a query gets no reply, and no UDP reply is a query.
 - A truncated reply carries no records, and is never larger than its query.
-- The UDP loop ends only if receiving fails or the server is stopping. It can't panic, short of 2^63
+- The UDP loop ends only if receiving fails or it's told to stop. It can't panic, short of 2^63
   refusals in one count.
-- Once a client has a stream, each query that's read from it is sent its whole answer, once and in
-  order. That ends only at a message that isn't a query, or when a read or a write fails.
+- Once a client has a stream, each query on it is sent its whole answer, once and in order, and
+  nothing in between. That ends only at a message that isn't a query, or when a read or a write
+  fails.
 
-The proofs stop at the sockets, and don't cover running out of memory or time.
+The proofs stop at the sockets, and don't cover running out of memory or time, except that a
+stream's limit on memory is proved to be no more than what's set aside for its slot.
 
 Only tested:
 - Reading the options and their defaults, and that the limiter is given them and the 4096 above.
 - Reading the zone file, finding the right records, and laying them out in an answer.
 - That the count which a full table forgets is the one that was least recently asked for.
 - That an IPv4 client of an IPv6 socket counts as IPv4.
-- That a client can get a stream: during a UDP flood, and within about 10 s when every slot is held
-  by clients that are idle or don't read. Clients that keep asking can hold every slot.
-- A stream's timeouts, and shutting down.
+- That a client can get a stream: during a UDP flood, while other streams keep the server busy, and
+  within about 10 s when every slot is held by clients that have stopped asking or are blocked by
+  unread answers. Clients that keep asking can hold every slot.
+- That a stream never needs more memory than its limit, and isn't cut off for what others use.
+- A stream's timeouts, shutting down, and the exit codes.
 
-The tests compare the limiter with a plain model, and run the whole server on a simulated network.
-The scripts in test/ try the built program on real sockets: under a flood (run.stet), over IPv6
-(ipv6.stet), and with every stream slot taken (slots.stet).
+The tests compare the limiter and the zone with plain models, and run the whole server on a
+simulated network. The scripts in test/ try the built program on real sockets: under a flood
+(run.stet), over IPv6 (ipv6.stet), with every stream slot taken (slots.stet), with a busy core
+(busy.stet), and with little memory (memory.stet).
