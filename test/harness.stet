@@ -58,6 +58,30 @@ pub fn ask_over_tcp(port: net.Port, name: Str, expected: [u8], server: net.Host 
 
 pub fn free_port() -> net.Port { settings.port("PORT") else panic("PORT isn't set") }
 
+pub fn memory_limit(size: Setting) -> List<exec.EnvVar> {
+  [exec.EnvVar { name: "STET_MEMORY", value: size }]
+}
+
+fn server_command(zone: Str, options: [Text]) -> exec.Command {
+  program = Env.get("PROGRAM") else panic("PROGRAM isn't set")
+  io.save("zone", zone)
+  var arguments: List<Text> = ["--zone=zone"]
+  arguments.extend(options)
+  exec.any_program(program, arguments)
+}
+
+// Returns what a server that refuses to start says on standard error.
+pub fn refusal(zone: Str, options: [Text], variables: List<exec.EnvVar>) -> Text {
+  start = exec.Start { settings: variables }
+  ended = exec.run(server_command(zone, options), start, timeout: 20s) catch _ {
+    panic("expected that the server refuses to start with {options}")
+  }
+
+  check(ended.status is :exited(2), "the server exits with 2")
+  check(ended.unchecked_output.is_empty(), "the server never listens")
+  ended.error.utf8_lossy()
+}
+
 // Runs `checks` while the server is listening, and then stops it.
 pub fn with_server<E>(
   zone: Str,
@@ -66,11 +90,7 @@ pub fn with_server<E>(
   variables: List<exec.EnvVar> = [],
   checks: fn() fails E,
 ) {
-  program = Env.get("PROGRAM") else panic("PROGRAM isn't set")
-  io.save("zone", zone)
-  var arguments: List<Text> = ["--zone=zone"]
-  arguments.extend(options)
-  command = exec.any_program(program, arguments)
+  command = server_command(zone, options)
   start = exec.Start { output: :pipe, error: :inherit, limits, settings: variables }
   :started(server) = exec.start(command, start) else panic("the server didn't start")
   check(Exec.stream(server, :output)?.next() is not none, "the server starts")

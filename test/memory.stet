@@ -1,6 +1,5 @@
 // Gives the built server little memory, and has every client that it lets in use all that it can.
 // None of them may be cut off for what the others use.
-import exec
 import net
 import tasks
 import ./harness { check, framed, query, text_reply }
@@ -46,7 +45,7 @@ fn main() {
   harness.with_server(
     text_sizes.map(size => "n{size} text {text_of(size)}\n").join(""),
     ["--listen=127.0.0.1:{port}"],
-    variables: [exec.EnvVar { name: "STET_MEMORY", value: "16M" }],
+    variables: harness.memory_limit("16M"),
     () => {
       clients = admitted_clients(port)
       check(clients.size >= 10, "the first clients are let in")
