@@ -19,6 +19,9 @@ pub type Limiter { policy: Policy, secret: [u8; 16], tallies: Lru<u64, Tally> }
     tally.is_never_flooded(entry.value.sent_at, @policy.rule)
   }
 
+  // However large the limit is, there's a bound on what a tally remembers.
+  claim every entry in @tallies.entries { entry.value.is_small(@policy.rule) }
+
   claim every entry in @tallies.entries {
     entry.value.is_kept_by(@policy.rule) and lru.never_expires(entry)
   }

@@ -5,6 +5,7 @@ import rate_limit { WindowLimit }
 import tasks
 import server/listener
 import ./datagrams
+import ./footprint
 import ./limiter { Limiter, Policy, TableSize }
 import ./network { Ipv4Prefix, Ipv6Prefix, Prefixes }
 import ./stream
@@ -52,6 +53,24 @@ claim before Limiter.new(_, secret) { last Random.bytes returned drawn and secre
 // The loop is given that limiter.
 claim before datagrams.serve(_, _, given) inside serve_datagrams {
   last Limiter.new returned made and identical(given, made)
+}
+
+// The server listens only if the zone and a full table fit in half of the process's memory.
+claim before net.listen_udp {
+  last footprint.process_memory returned some(memory)
+    and last zone.parse returned records
+    and any cli.read<Options>(_, _, _, _, _) returned options {
+      footprint.fits(memory, records, options.limiting.policy())
+    }
+}
+
+claim before listener.serve { net.listen_udp called }
+
+// No other table is ever made.
+claim before Limiter.new(policy, _) {
+  last footprint.process_memory returned some(memory)
+    and last zone.parse returned records
+    and footprint.fits(memory, records, policy)
 }
 
 // The exit code is 2 for a bad option or zone file, and 1 for any other failure.

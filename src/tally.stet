@@ -51,6 +51,15 @@ pub spec fn Tally.is_kept_by(self, rule: Rule) -> Bool {
   }
 }
 
+// A tally remembers its full answers in groups, and never has more of them than this.
+pub fn max_groups(limit: WindowLimit) -> Int { min(limit.n, limit.exact + 1) }
+
+// Whether it has at most `exact + 1` groups. rate_limit's claims don't say that it has no more
+// groups than answers, so tally.tests checks that.
+pub spec fn Tally.is_small(self, rule: Rule) -> Bool {
+  @window.has_few_groups(rule.limit, rule.limit.exact)
+}
+
 // Whether `verdict` is right for the tally `before` at `now`, and this tally has recorded it.
 pub spec fn Tally.follows(
   self,
@@ -75,7 +84,7 @@ pub spec fn Tally.follows(
 
 pub fn Tally.new() -> Tally {
   claim result.sent_at == [] and result.refused == 0
-  claim every rule: Rule { result.is_kept_by(rule) }
+  claim every rule: Rule { result.is_kept_by(rule) and result.is_small(rule) }
 
   // It has seen no time yet, so it goes by the clock from its first answer.
   claim result.latest() == rate_limit.micros_of(MonotonicTime.distant_past())
@@ -90,12 +99,14 @@ pub fn count_is_full() -> never { panic("a refused count overflowed") }
 pub fn Tally.judge(edit self, rule: Rule, now: MonotonicTime) -> Verdict {
   proved require @is_kept_by(rule)
   claim @is_kept_by(rule)
+  claim if (old self).is_small(rule) { @is_small(rule) }
   claim @follows(old self, rule, now, result)
   claim if is_never_flooded(old @sent_at, rule) { is_never_flooded(@sent_at, rule) }
 
   spec before = @window
   decision = @window.try_take(rule.limit, now)
   proof rate_limit.take_keeps_well_formed(before, @window, rule.limit, now, 1)
+  proof rate_limit.take_keeps_few_groups(before, @window, rule.limit, now, 1, rule.limit.exact)
   prove every time: Int {
     @window.has_counted_take(
       before,

@@ -58,3 +58,28 @@ test "grouped answers are never over the limit, nor refused long before it" (
     }
   }
 }
+
+test "a tally never has more groups than its memory is reckoned by" (
+  limit: SmallLimit,
+  exact: SmallExact,
+  pauses: List<PauseInMs>,
+) {
+  rule = Rule { limit: WindowLimit { n: limit, per: 24ms, exact }, slip_ratio: 0 }
+  var tally = Tally.new(), now = 0s
+  for pause in pauses {
+    now += 1ms * pause
+    _ = tally.ask(rule, now, 1)
+    expect tally.window.group_count() <= max_groups(rule.limit)
+  }
+}
+
+test "a limit over 4096 can need 4097 groups" {
+  rule = Rule { limit: WindowLimit { n: 1_000_000, per: 4096h, exact: 4096 }, slip_ratio: 0 }
+  var tally = Tally.new(), most = 0
+  for step in 0..20_000 {
+    _ = tally.ask(rule, (15m + 1ms) * step, 1)
+    most = max(most, tally.window.group_count())
+  }
+
+  expect most == 4097 and max_groups(rule.limit) == 4097
+}

@@ -73,3 +73,11 @@ pub fn Zone.answer(self, query: Query) -> read Answer {
   if @answers.get((query.name, query.record_type)) is some(found) { return found }
   if @names.has(query.name) { wire.no_records } else { wire.no_such_name }
 }
+
+// How many pairs of name and type have records.
+pub fn Zone.answer_count(self) -> Int { @answers.size }
+
+// The bytes in all of those names and their answers.
+pub fn Zone.content_size(self) -> Int {
+  @answers.map((key, answer) => key.0.size + answer.bytes.size).sum()
+}

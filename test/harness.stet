@@ -6,6 +6,7 @@ import settings
 import tasks
 
 const text_code: u8 = 3
+const flood_name_count = 200
 pub const truncated_reply: List<u8> = ['R', 0, 0, 0, 7, 3]
 
 pub fn check(is_true: Bool, what: Str) {
@@ -56,6 +57,28 @@ pub fn ask_over_tcp(port: net.Port, name: Str, expected: [u8], server: net.Host 
   check(is_answered(net.connect(server, port), name, expected), "a stream gets the whole answer")
 }
 
+// The names that `flood` asks for. Each has an answer of its own.
+pub fn flood_zone() -> Text {
+  List.filled_by(flood_name_count, n => "n{n} text {n}\n").join("")
+}
+
+// Gets `times` full answers for each of so many pairs of network and name. A network's counts grow
+// side by side, and it waits for its answers, so the system loses none of its queries.
+pub fn flood(port: net.Port, pair_count: Int, times: Int) {
+  for network in 0..pair_count.ceil_div(flood_name_count) {
+    client = Client(net.any_host("127.{1 + network / 256}.{network % 256}.1"), port)
+    names = List.filled_by(min(pair_count - network * flood_name_count, flood_name_count), n => n)
+    for _ in 0..times {
+      for batch in names.chunks(50) {
+        for n in batch { client.send(query("n{n}")) }
+        for n in batch {
+          check(client.receive() == text_reply("{n}"), "the flood is answered")
+        }
+      }
+    }
+  }
+}
+
 pub fn free_port() -> net.Port { settings.port("PORT") else panic("PORT isn't set") }
 
 pub fn memory_limit(size: Setting) -> List<exec.EnvVar> {
@@ -80,6 +103,15 @@ pub fn refusal(zone: Str, options: [Text], variables: List<exec.EnvVar>) -> Text
   check(ended.status is :exited(2), "the server exits with 2")
   check(ended.unchecked_output.is_empty(), "the server never listens")
   ended.error.utf8_lossy()
+}
+
+// Returns the size of table that the server offers when it refuses these options.
+pub fn offered_size(zone: Str, options: [Text], memory: Setting) -> Int {
+  said = refusal(zone, options, memory_limit(memory))
+  line = said.lines().first_where(each => each.contains("--table-size"))
+    else panic("the server doesn't name --table-size: {said}")
+  [size] = line.words().filter_map(word => word.to_int()) else panic("no one size is in: {line}")
+  size
 }
 
 // Runs `checks` while the server is listening, and then stops it.

@@ -1,5 +1,6 @@
-// Gives the built server little memory, and has every client that it lets in use all that it can.
-// None of them may be cut off for what the others use.
+// Gives the built server little memory, and floods the largest table that it accepts until that's
+// full. Then every client that it lets in uses all that it can. None of them may be cut off for
+// what the zone, the table or the others use.
 import net
 import tasks
 import ./harness { check, framed, query, text_reply }
@@ -40,18 +41,32 @@ fn check_late_reader(client: net.Conn, size: Int) {
   check(unread == 0, "a client gets only its answers")
 }
 
+fn lines(count: Int, line: fn(Int) -> Text) -> Text { List.filled_by(count, line).join("\n") }
+
+// `padding` is more of the zone, which nobody asks for.
+fn check_full_server(port: net.Port, limit: Int, padding: Str) {
+  Log.line("trying a limit of {limit}, and {padding.size} more bytes of zone")
+  texts = text_sizes.map(size => "n{size} text {text_of(size)}\n").join("")
+  zone = texts + harness.flood_zone() + padding
+  var options: List<Text> = ["--listen=127.0.0.1:{port}", "--limit={limit}", "--window=1h"]
+  table_size = harness.offered_size(zone, options, "16M")
+  options.push("--table-size={table_size}")
+  harness.with_server(zone, options, variables: harness.memory_limit("16M"), () => {
+    harness.flood(port, pair_count: table_size + 1, times: limit)
+    clients = admitted_clients(port)
+    check(clients.size >= 10, "the first clients are let in")
+    tasks.each_index(clients.size, index => {
+      check_late_reader(clients[index], text_sizes[index % text_sizes.size])
+    })
+  })
+}
+
+// A limit that's just over a power of two leaves a count with the most room to spare.
 fn main() {
   port = harness.free_port()
-  harness.with_server(
-    text_sizes.map(size => "n{size} text {text_of(size)}\n").join(""),
-    ["--listen=127.0.0.1:{port}"],
-    variables: harness.memory_limit("16M"),
-    () => {
-      clients = admitted_clients(port)
-      check(clients.size >= 10, "the first clients are let in")
-      tasks.each_index(clients.size, index => {
-        check_late_reader(clients[index], text_sizes[index % text_sizes.size])
-      })
-    },
-  )
+  for limit in [1, 5, 33, 4096] { check_full_server(port, limit, "") }
+  check_full_server(port, 3, lines(8193, n => "short{n} ipv4 192.0.2.1"))
+  check_full_server(port, 9, lines(4097, n => "{"n".repeat(250)}{n} ipv4 192.0.2.1"))
+  check_full_server(port, 257, lines(900, n => "large{n} text {text_of(2050)}"))
+  check_full_server(port, 1025, lines(2_000_000, _ => "# a comment"))
 }

@@ -1,46 +1,20 @@
 // Checks that the built server starts only with a table that fits in its memory, and that a client
 // still gets a stream once a flood has filled that table.
 import net
-import ./harness { Client, ask_over_tcp, check, memory_limit, query, text_reply }
+import ./harness { ask_over_tcp, check, flood_zone, memory_limit, offered_size, text_reply }
 
 const example_zone: [u8] = embed "../example.zone"
-const name_count = 200
-
-// Each name has an answer of its own.
-fn many_names() -> Text { List.filled_by(name_count, n => "n{n} text {n}\n").join("") }
-
-// Returns the size that the server offers when it refuses these options.
-fn offered_size(zone: Str, options: [Text], memory: Setting) -> Int {
-  said = harness.refusal(zone, options, memory_limit(memory))
-  line = said.lines().first_where(each => each.contains("--table-size"))
-    else panic("the server doesn't name --table-size: {said}")
-  [size] = line.words().filter_map(word => word.to_int()) else panic("no one size is in: {line}")
-  size
-}
-
-// Each network asks for every name `times` times, which is within the limit.
-fn flood(port: net.Port, network_count: Int, times: Int) {
-  for network in 0..network_count {
-    client = Client(net.any_host("127.{1 + network / 256}.{network % 256}.1"), port)
-    for first in 0..name_count * times by 50 {
-      for n in first..first + 50 { client.send(query("n{n % name_count}")) }
-      for n in first..first + 50 {
-        check(client.receive() == text_reply("{n % name_count}"), "the flood is answered")
-      }
-    }
-  }
-}
 
 fn check_default_table(port: net.Port) {
   listen = "--listen=127.0.0.1:{port}"
-  size = offered_size(many_names(), [listen], "32M")
+  size = offered_size(flood_zone(), [listen], "32M")
   check(size < 100_000, "the default table doesn't fit in 32 MB")
   one_more = "--table-size={size + 1}"
-  check(offered_size(many_names(), [listen, one_more], "32M") == size, "one more doesn't fit")
+  check(offered_size(flood_zone(), [listen, one_more], "32M") == size, "one more doesn't fit")
 
   options: List<Text> = [listen, "--table-size={size}"]
-  harness.with_server(many_names(), options, variables: memory_limit("32M"), () => {
-    flood(port, 500, 5)
+  harness.with_server(flood_zone(), options, variables: memory_limit("32M"), () => {
+    harness.flood(port, pair_count: 500 * 200, times: 5)
     ask_over_tcp(port, "n7", text_reply("7"))
   })
 }
@@ -58,8 +32,24 @@ fn check_example_zone(port: net.Port) {
   check_example_starts(port, [listen], "128M")
 }
 
+// The zone's 9 MB of answers are more than half of the memory by themselves.
+fn check_large_zone(port: net.Port) {
+  zone = List.filled_by(2300, n => "n{n} text {"t".repeat(4000)}\n").join("")
+  said = harness.refusal(zone, ["--listen=127.0.0.1:{port}", "--table-size=1"], memory_limit("16M"))
+  check(said.contains("no --table-size would fit"), "no size will do")
+}
+
+// With no limit on its memory, the process still has no more than the machine's.
+fn check_no_limit(port: net.Port) {
+  options: List<Text> = ["--listen=127.0.0.1:{port}", "--table-size={Int.max_value()}"]
+  _ = offered_size("", options, "0")
+  check_example_starts(port, options[..1], "0")
+}
+
 fn main() {
   port = harness.free_port()
   check_default_table(port)
   check_example_zone(port)
+  check_large_zone(port)
+  check_no_limit(port)
 }
