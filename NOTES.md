@@ -11,10 +11,6 @@
   pair. Each round wins a new allowance for every pair, which matters most with a long window or a
   small table. The alternative is to refuse new pairs while the table is full of live ones, which
   would let a forger send every new client to the stream.
-- **What if the table doesn't fit in memory?** The spec bounds only its entries, so the operator has
-  to size it, by the figures in README.md. If it's too large, forged queries can use up the memory,
-  which ends the stream or the process and breaks rules 6 and 7. Should the server refuse to start
-  with such a table, or forget counts early when memory is short?
 - **When are two answers identical?** Here, when their bytes are the same apart from the id. A reply
   doesn't repeat the name, so all unknown names share one count, and so do names with the same
   records. Otherwise a forger could get around the limit by making names up.
@@ -38,9 +34,11 @@
 4. A truncated reply carries no records, and is never larger than the query that it answers.
 5. The table of counts never holds more than its configured number of entries.
 6. A real client can always get its whole answer over a stream, whatever is forged in its name.
-   It may have to try again while other real clients hold every slot. This rule and the next assume
-   that a full table fits in memory.
+   It may have to try again while other real clients hold every slot.
 7. No datagram stops the server, and one that isn't a query gets no reply.
+8. Once the server has started, no run of datagrams can use up its memory or take the stream away.
+   It starts only if the zone and a full table, with every count at its largest, fit in half of the
+   process's memory. It never shrinks the table by itself, or forgets counts early.
 
 ## Other rules
 - Only a full answer that's sent over UDP uses up the allowance. Dropped answers, truncated replies
@@ -50,6 +48,8 @@
 - Counts are kept in memory, so a restart forgets them. Setting the system's date doesn't move them.
 - The server doesn't start if any line of the zone is bad, or if the records of one name and type
   don't fit in a reply. So a truncated reply always means that the limit was reached.
+- With `STET_MEMORY=0`, which turns the limit off, the table still has to fit in half of the
+  machine's memory. If the server can't tell how much that is, it exits with 1.
 - Records are sent in the file's order, and a repeated line is sent twice. A name exists only if it
   has a line of its own.
 - A TCP connection is closed after 30 s of silence, if a query takes over 10 s to arrive, or if a

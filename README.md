@@ -21,18 +21,8 @@ client to ask again over TCP, which has no such limit.
 | `--ipv6-prefix N` | 56 | How many leading bits make an IPv6 network. |
 | `--table-size N` | 100000 | The most counts to keep. Set it above the number that are in use in one window. |
 
-Forged queries can fill the table, and give each entry the limit's worth of answers to remember. An
-entry keeps that memory after its window has passed. So choose `--table-size` so that the zone and a
-full table fit in half of the process's memory, since streams may use the other half. Nothing checks
-this, and once the table has used up the memory, no client gets a stream until a restart.
-
-| `--limit` | 1 | 5 | 100 | 1000 | 4096 |
-|-|-|-|-|-|-|
-| One entry, as measured | 180 B | 330 B | 3 KB | 21 KB | 88 KB |
-| So 100000 of them take | 18 MB | 33 MB | 300 MB | 2 GB | 9 GB |
-
-SIGTERM stops the server. It exits with 2 for a bad option or zone file, and with 1 if it can't
-listen or its UDP socket fails.
+SIGTERM stops the server. It exits with 2 for a bad option or zone file, or a table that doesn't fit
+in memory, and with 1 if it can't listen or its UDP socket fails.
 
 In another bash shell, ask four times over UDP, and then over TCP:
 
@@ -48,6 +38,27 @@ Two are answered, one is dropped, one is truncated, and the stream gets the whol
     reply:
     reply: 52 00 00 00 07 03
     reply: 00 12 52 00 00 00 07 00 00 04 c0 00 02 01 00 04 c0 00 02 02
+
+## How much memory it needs
+Forged queries can fill the table, and give each count the limit's worth of answers to remember. So
+the server refuses to start unless the zone and such a table fit in half of the process's memory,
+and tells you the largest `--table-size` that would, if any. The other half is for streams.
+
+The process's memory is what `STET_MEMORY` says, as in `STET_MEMORY=128M`, or else the container's
+limit or the whole machine's. A MB is 1,048,576 bytes. The server needs twice the sum of these:
+- 1 MB for the program.
+- For each name and type in the zone, 512 bytes, and 3 for each byte of the name and of its answer.
+  An answer is a reply's status and records, as in the protocol below.
+- For each count of `--table-size`, 240 + 48 × R bytes. R is `--limit` rounded up to a power of two,
+  but at least 4 and at most 8192.
+
+| `--limit` | 1 to 4 | 5 to 8 | 100 | 1000 | 4096 | over 4096 |
+|-|-|-|-|-|-|-|
+| One count, in bytes | 432 | 624 | 6384 | 49,392 | 196,848 | 393,456 |
+| The largest table in 1024 MB, about | 1,240,000 | 858,000 | 83,900 | 10,800 | 2720 | 1360 |
+
+So example.zone and the default options need 2 × (1,048,576 + 1812 + 100,000 × 624) bytes, which is
+just over 121 MB. These figures are cautious, and a flood usually takes little over half as much.
 
 ## The zone file
 Each line is `NAME TYPE VALUE`, as in [example.zone](example.zone), or is blank, or begins with `#`.
@@ -85,6 +96,13 @@ Proved of the counts:
 - The table never holds more than its configured number of entries. A query leaves every other
   count as it was, except that a full table may forget one to make room for a new one.
 
+Proved of memory:
+- The server listens, and makes its table, only if the zone and a full table fit in half of the
+  process's memory, by the reckoning above. The largest size that it works out is exactly the largest
+  that fits by that reckoning.
+- However large the limit is, a count remembers its answers in at most 4097 groups.
+- A stream's limit on memory is no more than what's set aside for its slot.
+
 Proved of the messages:
 - A message is taken as a query exactly when it has the form above, and its id, type and name are
   read from it as that says. A reply repeats the id.
@@ -99,8 +117,7 @@ Proved of the messages:
   nothing in between. That ends only at a message that isn't a query, or when a read or a write
   fails.
 
-The proofs stop at the sockets, and don't cover running out of memory or time, except that a
-stream's limit on memory is proved to be no more than what's set aside for its slot.
+The proofs stop at the sockets, and don't cover the time or the memory that's really used.
 
 Only tested:
 - Reading the options and their defaults, and that the limiter is given them and the 4096 above.
@@ -110,10 +127,12 @@ Only tested:
 - That a client can get a stream: during a UDP flood, while other streams keep the server busy, and
   within about 10 s when every slot is held by clients that have stopped asking or are blocked by
   unread answers. Clients that keep asking can hold every slot.
+- That the zone and the table take no more memory than is reckoned, and that a server with room for
+  them starts.
 - That a stream never needs more memory than its limit, and isn't cut off for what others use.
 - A stream's timeouts, shutting down, and the exit codes.
 
 The tests compare the limiter and the zone with plain models, and run the whole server on a
 simulated network. The scripts in test/ try the built program on real sockets: under a flood
 (run.stet), over IPv6 (ipv6.stet), with every stream slot taken (slots.stet), with a busy core
-(busy.stet), and with little memory (memory.stet).
+(busy.stet), and with little memory and a full table (table.stet and memory.stet).

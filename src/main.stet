@@ -73,7 +73,8 @@ claim before Limiter.new(policy, _) {
     and footprint.fits(memory, records, policy)
 }
 
-// The exit code is 2 for a bad option or zone file, and 1 for any other failure.
+// The exit code is 2 for a bad option or zone file, or a table that doesn't fit, and 1 for any
+// other failure.
 fn main() -> u8 {
   options = cli.read<Options>("resolver") catch e { return cli.report(e) }
   address = options.listen
@@ -85,6 +86,13 @@ fn main() -> u8 {
     return io.report(2, "resolver: can't load the zone: {e}")
   }
 
+  policy = options.limiting.policy()
+  memory = footprint.process_memory()
+    else return io.report(1, "resolver: can't tell how much memory there is, so set STET_MEMORY")
+  if why_table_is_too_large(memory, records, policy) is some(reason) {
+    return io.report(2, "resolver: {reason}")
+  }
+
   socket = net.listen_udp(address.host, address.port)
   has_listened = listener.serve(
     address.host,
@@ -93,9 +101,16 @@ fn main() -> u8 {
     port => Console.line("listening on {address.line_with_port(port)}"),
     connection => stream.handle_connection(edit connection, records),
     stream.send_no_goodbye,
-    background: () => serve_datagrams(socket, records, options.limiting.policy()),
+    background: () => serve_datagrams(socket, records, policy),
   )
   if has_listened { 0 } else { 1 }
+}
+
+fn why_table_is_too_large(memory: Int, records: Zone, policy: Policy) -> LogLine? {
+  largest = footprint.largest_table_size(memory, records, policy.rule.limit)
+    else return "no --table-size would fit, with the zone, in half of the memory"
+  if policy.max_entries <= largest { return none }
+  "to fit in half of the memory, --table-size can be at most {largest}"
 }
 
 fn serve_datagrams(socket: net.Socket, records: Zone, policy: Policy) {

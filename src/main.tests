@@ -1,6 +1,7 @@
 // These tests run the real main on a simulated network and clock.
 import fake_net
 import tasks
+import unix { Machine }
 import server/scenarios {
   wait, checkpoint, move_clock, run_command, send_sigterm, udp_connect_to, write_bytes,
 }
@@ -100,14 +101,44 @@ test "an option that's out of range is refused" {
   })
 }
 
+// At the largest limit, the simulated machine has room for little over 20000 counts.
 test "the server runs with the smallest and the largest of every option" {
   options = each(
     "--limit 1 --window 1us --slip 0 --ipv4-prefix 0 --ipv6-prefix 0 --table-size 1",
     "--limit 2147483647 --window 8784h --slip {Int.max_value()} --ipv4-prefix 32"
-      + " --ipv6-prefix 128 --table-size {Int.max_value()}",
+      + " --ipv6-prefix 128 --table-size 20000",
   )
   with_server(options.words().list(), () => {
     for _ in 0..2 { expect send(query("www")) == www_reply }
+  })
+}
+
+test "a table that can't fit is refused before the server listens, with the size that would" {
+  scenarios.run(main, autostart: false, files: [("zone", zone_text)], () => {
+    (options, expected) = each(
+      ("--table-size {Int.max_value()}", "--table-size can be at most 13764238"),
+      ("--table-size {Int.max_value()} --limit 2147483647", "--table-size can be at most 21829"),
+    )
+    result = run_command("--listen 127.0.0.1:8090 --zone zone {options}")
+    expect result.exit_code == 2 and result.stderr.contains(expected)
+    expect Udp.listen never called and not Net.listen.calls.any(call => call.args.port == 8090)
+  })
+}
+
+// The simulated process has no limit of its own, so the server asks about the machine.
+test "if the zone leaves no room for a table, the server says that no size would do" {
+  scenarios.run(main, autostart: false, files: [("zone", zone_text)], () => {
+    Machine.memory.answer_next(:ok(unix.Memory { total: 2 << 20, available: 2 << 20 }))
+    result = run_command("--listen 127.0.0.1:8090 --zone zone --table-size 1")
+    expect result.exit_code == 2 and result.stderr.contains("no --table-size would fit")
+  })
+}
+
+test "the server doesn't start if it can't tell how much memory there is" {
+  scenarios.run(main, autostart: false, files: [("zone", zone_text)], () => {
+    Machine.memory.answer_next(:failed(:denied))
+    result = run_command("--listen 127.0.0.1:8090 --zone zone")
+    expect result.exit_code == 1 and result.stderr.contains("set STET_MEMORY")
   })
 }
 
