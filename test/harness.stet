@@ -3,6 +3,7 @@ import exec
 import io
 import net
 import settings
+import sockets { Sockets }
 import tasks
 
 const text_code: u8 = 3
@@ -43,6 +44,13 @@ pub fn Client.ask(self, name: Str) -> List<u8>? {
   @receive()
 }
 
+pub fn connect_from(address: Str, port: net.Port) -> net.Conn {
+  :ok(connection) = Sockets.open(:ipv4) else panic("a socket can't be opened")
+  check(Sockets.bind(connection, net.any_host(address), 0) is :done, "{address} is this machine's")
+  check(Sockets.connect(connection, "127.0.0.1", port) is :connected, "{address} connects")
+  connection
+}
+
 pub fn is_answered(connection: net.Conn, name: Str, expected: [u8]) -> Bool {
   connection.add(framed(query(name)))
   var received = List<u8>()
@@ -80,6 +88,10 @@ pub fn flood(port: net.Port, pair_count: Int, times: Int) {
 }
 
 pub fn free_port() -> net.Port { settings.port("PORT") else panic("PORT isn't set") }
+
+pub fn file_limit(count: Int) -> List<exec.ResourceLimit> {
+  [exec.ResourceLimit { resource: :files, soft: count, hard: count }]
+}
 
 pub fn memory_limit(size: Setting) -> List<exec.EnvVar> {
   [exec.EnvVar { name: "STET_MEMORY", value: size }]

@@ -1,5 +1,4 @@
 // Takes every stream slot of the built server, and checks that a newcomer still gets its answer.
-import exec
 import net
 import tasks
 import ./harness { Client, check, framed, query, text_reply }
@@ -47,12 +46,11 @@ fn check_newcomer(port: net.Port, habit: Habit) {
 
 fn main() {
   port = harness.free_port()
-  few_files = exec.ResourceLimit { resource: :files, soft: file_count, hard: file_count }
   for habit in Habit.all {
     harness.with_server(
       "big text {largest_text}",
       ["--listen=127.0.0.1:{port}"],
-      [few_files],
+      harness.file_limit(file_count),
       () => { check_newcomer(port, habit) },
     )
   }
