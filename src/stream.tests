@@ -75,12 +75,25 @@ test "clients that keep asking keep their slots" {
   })
 }
 
+fn connect_from(address: Str) -> net.Conn {
+  fake_net.at(address)
+  net.connect("127.0.0.1", 8090)
+}
+
+fn gets_answer(connection: net.Conn) -> Bool {
+  _ = Net.write(connection, framed_query)
+  var received = List<u8>()
+  while received.size < framed_reply.size {
+    received.extend((connection.next() catch _ { none }) else break)
+  }
+
+  received == framed_reply
+}
+
 // Returns the connection if the server answers on it.
 fn get_slot_from(address: Str) -> net.Conn? {
-  fake_net.at(address)
-  connection = net.connect("127.0.0.1", 8090)
-  connection.add(framed_query)
-  if (connection.next() catch _ { none }) is none { none } else { connection }
+  connection = connect_from(address)
+  if gets_answer(connection) { connection } else { none }
 }
 
 test "one private address can take every slot, but one Internet address can't" {
@@ -99,5 +112,52 @@ test "with slots to spare, a connection is closed only after 30 s of silence" {
     wait(29s)
     expect is_answered("quiet")
     expect write_bytes("quiet", [], 31s).is_closed()
+  })
+}
+
+// Each row has two addresses of one network, and one of the next.
+table Neighborhood | first: Str     | second: Str         | stranger: Str {
+  loopback         | "127.66.0.1"   | "127.66.0.255"      | "127.66.1.0"
+  private          | "10.0.0.1"     | "10.0.0.2"          | "10.0.1.1"
+  internet         | "8.8.8.8"      | "8.8.8.9"           | "8.8.9.8"
+  internet_v6      | "2606:4700::1" | "2606:4700:0:ff::1" | "2606:4700:0:100::1"
+}
+
+// What a client sends as it connects. It never reads, and it closes only if a step says so.
+table Opening  | bytes: List<u8> {
+  nothing      | []
+  half_a_query | copy framed_query[..5]
+  one_query    | framed_query
+  many_queries | framed_query.repeat(100)
+  garbage      | [0, 0]
+  web_request  | copy "GET / HTTP/1.1\r\nHost: a\r\n\r\n".bytes
+}
+
+type Tenths = Int where 0 <= it <= 60
+type Move = connect(Opening, is_second: Bool) | send_on_all | close_oldest | pause(Tenths)
+
+test "whatever one network does, the next can have the other half of the slots" (
+  neighborhood: Neighborhood,
+  moves: List<Move>,
+) {
+  scenarios.run(serve_few, () => {
+    var opened = List<net.Conn>()
+    for move in moves {
+      match move {
+        :connect(opening, is_second) => {
+          connection =
+            connect_from(if is_second { neighborhood.second } else { neighborhood.first })
+          _ = Net.write_some(connection, opening.bytes)
+          opened.push(connection)
+        }
+        :send_on_all => for connection in opened { _ = Net.write_some(connection, framed_query) }
+        :close_oldest => if not opened.is_empty() { Net.close(opened.remove(0)) }
+        :pause(tenths) => wait(100ms * tenths)
+      }
+
+      wait(10ms)
+      strangers = List.filled_by(slot_count / 2, _ => get_slot_from(neighborhood.stranger))
+      expect strangers.all(stranger => stranger is not none)
+    }
   })
 }
