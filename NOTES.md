@@ -14,12 +14,6 @@
 - **When are two answers identical?** Here, when their bytes are the same apart from the id. A reply
   doesn't repeat the name, so all unknown names share one count, and so do names with the same
   records. Otherwise a forger could get around the limit by making names up.
-- **Who gets a stream when every slot is taken?** Here, a newcomer takes the slot of a client that's
-  idle or has stopped reading, and is turned away until there is one. A query every 4 s keeps a
-  slot, even unread while the system can buffer its answer, so enough such clients make an exception
-  to rule 6. They need real addresses, since a connection can't be forged, but few: one private
-  address can take all but a few spare slots, and an Internet address half or more. Should a
-  connection have a longest life, or an address a smaller share?
 
 ## Rules that must always hold
 1. Over UDP, no network is sent the same answer more often than the limit in any one window, and an
@@ -34,11 +28,14 @@
 4. A truncated reply carries no records, and is never larger than the query that it answers.
 5. The table of counts never holds more than its configured number of entries.
 6. A real client can always get its whole answer over a stream, whatever is forged in its name.
-   It may have to try again while other real clients hold every slot.
+   It may have to try again while two or more networks hold every slot, or while busy clients hold
+   its own network's share.
 7. No datagram stops the server, and one that isn't a query gets no reply.
 8. Once the server has started, no run of datagrams can use up its memory or take the stream away.
    It starts only if the zone and a full table, with every count at its largest, fit in half of the
    process's memory. It never shrinks the table by itself, or forgets counts early.
+9. No network ever holds more than its share of the stream slots, which is half, rounded down, but
+   at least one. So one network alone can't keep a client of another from its answer.
 
 ## Other rules
 - Only a full answer that's sent over UDP uses up the allowance. Dropped answers, truncated replies
@@ -53,8 +50,15 @@
 - Records are sent in the file's order, and a repeated line is sent twice. A name exists only if it
   has a line of its own.
 - A TCP connection is closed after 30 s of silence, if a query takes over 10 s to arrive, or if a
-  reply has to wait 10 s for the client to read. When every slot is taken, a newcomer may take the
-  slot of one that's been silent for 5 s.
+  reply has to wait 10 s for the client to read. It has no longest life.
+- When every slot is taken, a newcomer may take the slot of any connection that's been silent for
+  5 s. When its network has its share, it takes the slot of the network's connection that's been
+  silent longest, if that's at least 5 s. That silence runs from when the last answer was sent, and
+  part of a query doesn't break it.
+- A connection that has ended gives way to a newcomer of its network at once. If the client closed
+  it, that's from when the server sees the close, so one who comes back in the same instant may be
+  turned away.
+- The share is the only limit on who holds the slots. There's none for an address or an IPv6 /48.
 - There are as many stream slots as the process's limits on files and memory allow, which is at most
   two for each MB. A client that's turned away sees its connection closed, with no reply.
 - A zone file is UTF-8, and may begin with a byte order mark. Spaces at the ends of a text are

@@ -22,7 +22,8 @@ client to ask again over TCP, which has no such limit.
 | `--table-size N` | 100000 | The most counts to keep. Set it above the number that are in use in one window. |
 
 SIGTERM stops the server. It exits with 2 for a bad option or zone file, or a table that doesn't fit
-in memory, and with 1 if it can't listen or its UDP socket fails.
+in memory, and with 1 if it can't listen, can't tell how much memory it has, or its UDP socket
+fails.
 
 In another bash shell, ask four times over UDP, and then over TCP:
 
@@ -59,6 +60,16 @@ limit or the whole machine's. A MB is 1,048,576 bytes. The server needs twice th
 
 So example.zone and the default options need 2 × (1,048,576 + 1812 + 100,000 × 624) bytes, which is
 just over 121 MB. These figures are cautious, and a flood usually takes little over half as much.
+
+## Who gets a stream
+There are as many stream slots as the process's files and memory allow, such as 160 with 256 files.
+One network may hold half of them, rounded down, but at least one. A network is the same as for UDP,
+and private and loopback addresses are treated like any other. A connection that would take its
+network over that share is closed with no reply. But one of the network's that has stopped asking
+or reading makes way for it within about 10 s.
+
+Two or more networks together can still hold every slot, and busy clients can use up their own
+network's share, for as long as they keep asking.
 
 ## The zone file
 Each line is `NAME TYPE VALUE`, as in [example.zone](example.zone), or is blank, or begins with `#`.
@@ -98,10 +109,17 @@ Proved of the counts:
 
 Proved of memory:
 - The server listens, and makes its table, only if the zone and a full table fit in half of the
-  process's memory, by the reckoning above. The largest size that it works out is exactly the largest
-  that fits by that reckoning.
+  process's memory, by the reckoning above. The largest size that it works out is exactly the
+  largest that fits by that reckoning.
 - However large the limit is, a count remembers its answers in at most 4097 groups.
 - A stream's limit on memory is no more than what's set aside for its slot.
+
+Proved of the shares:
+- A connection is answered only once it's been counted in its client's network. No network has more
+  connections counted than its share, and one is counted until it has been closed.
+- The share turns a newcomer away only if its own network has used that up, and none of those
+  connections is noted as ended or as silent for 5 s. A newcomer only ever replaces one that is.
+- A connection that's refused or replaced is closed.
 
 Proved of the messages:
 - A message is taken as a query exactly when it has the form above, and its id, type and name are
@@ -126,13 +144,16 @@ Only tested:
 - That an IPv4 client of an IPv6 socket counts as IPv4.
 - That a client can get a stream: during a UDP flood, while other streams keep the server busy, and
   within about 10 s when every slot is held by clients that have stopped asking or are blocked by
-  unread answers. Clients that keep asking can hold every slot.
-- That the zone and the table take no more memory than is reckoned, and that a server with room for
-  them starts.
+  unread answers.
+- That the share is worked out from the real number of slots, that each connection's silence and
+  ending are noted, and so that one network can't keep another off the stream.
+- That a full table of the largest size leaves the streams their memory, and that a server with room
+  starts. The reckoning's figures come from measuring the built program by hand.
 - That a stream never needs more memory than its limit, and isn't cut off for what others use.
 - A stream's timeouts, shutting down, and the exit codes.
 
 The tests compare the limiter and the zone with plain models, and run the whole server on a
 simulated network. The scripts in test/ try the built program on real sockets: under a flood
-(run.stet), over IPv6 (ipv6.stet), with every stream slot taken (slots.stet), with a busy core
-(busy.stet), and with little memory and a full table (table.stet and memory.stet).
+(run.stet), over IPv6 (ipv6.stet), with every stream slot taken (slots.stet), with one network
+after them all (share.stet), with a busy core (busy.stet), and with little memory and a full table
+(table.stet and memory.stet).

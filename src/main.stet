@@ -8,6 +8,7 @@ import ./datagrams
 import ./footprint
 import ./limiter { Limiter, Policy, TableSize }
 import ./network { Ipv4Prefix, Ipv6Prefix, Prefixes }
+import ./shares { Shares }
 import ./stream
 import ./tally { Rule, SlipRatio }
 import ./zone { Zone }
@@ -73,6 +74,9 @@ claim before Limiter.new(policy, _) {
     and footprint.fits(memory, records, policy)
 }
 
+// Nothing answers on a stream without first counting it in its network's share.
+claim never uses stream.answer_queries except [stream.serve_client]
+
 // The exit code is 2 for a bad option or zone file, or a table that doesn't fit, and 1 for any
 // other failure.
 fn main() -> u8 {
@@ -94,16 +98,18 @@ fn main() -> u8 {
   }
 
   socket = net.listen_udp(address.host, address.port)
-  has_listened = listener.serve(
-    address.host,
-    address.port,
-    stream.options,
-    port => Console.line("listening on {address.line_with_port(port)}"),
-    connection => stream.handle_connection(edit connection, records),
-    stream.send_no_goodbye,
-    background: () => serve_datagrams(socket, records, policy),
-  )
-  if has_listened { 0 } else { 1 }
+  with stream.Slots = Shares(stream.options.effective_max_connections()) {
+    has_listened = listener.serve(
+      address.host,
+      address.port,
+      stream.options,
+      port => Console.line("listening on {address.line_with_port(port)}"),
+      connection => stream.handle_connection(edit connection, records, policy.prefixes),
+      stream.send_no_goodbye,
+      background: () => serve_datagrams(socket, records, policy),
+    )
+    if has_listened { 0 } else { 1 }
+  }
 }
 
 fn why_table_is_too_large(memory: Int, records: Zone, policy: Policy) -> LogLine? {

@@ -1,9 +1,12 @@
 // Answers queries that arrive over TCP, where each message follows its size in two bytes.
 //
 // A connection shows that the client's address is its own, so these answers aren't limited.
+import addr { Addr }
 import net
 import tasks
 import server/listener
+import ./network { Prefixes }
+import ./shares { Shares }
 import ./wire
 import ./zone { Zone }
 
@@ -20,6 +23,9 @@ pub const options = listener.Options {
   write_timeout: 10s,
   // A query takes almost no work, so a newcomer needn't wait in line behind busy clients.
   queues_new_callers: false,
+  // There's no proxy, but this turns off the listener's own limit on an Internet address or /48.
+  // That would turn a newcomer away before a silent neighbor could make way for it.
+  behind_proxy: true,
   shutdown_timeout: 4s,
   limits: tasks.Limits { cpu: :per_slice(10s), memory: max_connection_memory },
 }
@@ -27,6 +33,37 @@ pub const options = listener.Options {
 // The listener works out how many slots fit from `memory_per_connection`, but only enforces
 // `limits`. So no connection may be allowed more memory than was set aside for it.
 claim options.limits.memory <= options.memory_per_connection
+
+pub shared port Slots = Shares { admit, note, forget_closed }
+
+// It's held for as long as a session lasts, however that ends.
+unique type Slot { socket: net.ConnId } cleanup Slots.note(socket, :closing)
+
+// Left to the listener, a connection would keep its slot for seconds if its client went on sending.
+// Closing alone would show the client a reset if its query had arrived.
+fn close_at_once(socket: net.ConnId) {
+  Net.shutdown(socket)
+  Net.close(socket)
+}
+
+// Returns none, and closes the connection, if it would take its network over its share.
+fn take_slot(socket: net.ConnId, network: Addr) -> Slot? {
+  Slots.forget_closed()
+  match Slots.admit(socket, network, Clock.monotonic()) {
+    :admitted => {}
+    :replaces(other) => close_at_once(other)
+    :refused => {
+      close_at_once(socket)
+      return none
+    }
+  }
+
+  Slot { socket }
+}
+
+fn has_whole_message(buffered: [u8]) -> Bool {
+  buffered.be16(0) is some(size) and buffered.size - 2 >= size
+}
 
 // Returns none if the next message is too large to be a query, and doesn't wait for its bytes.
 fn read_message(edit connection: listener.Connection) -> List<u8>? {
@@ -66,9 +103,13 @@ fn respond(zone: Zone, message: [u8]) -> List<u8>? {
 }
 
 // Anything but a query closes the connection, since the client may be speaking another protocol.
-pub fn handle_connection(edit connection: listener.Connection, zone: Zone) {
+fn answer_queries(edit connection: listener.Connection, zone: Zone) {
   // Nothing else reads from the stream or writes to it.
-  claim never uses network except [listener.Connection.read_exact, listener.Connection.send]
+  claim never uses network except [
+    listener.Connection.read_exact,
+    listener.Connection.send,
+    listener.Connection.flush,
+  ]
 
   // Each message begins where the one before it ended, so none is skipped.
   claim before read_message(unread) {
@@ -99,13 +140,58 @@ pub fn handle_connection(edit connection: listener.Connection, zone: Zone) {
   claim if succeeds {
     last read_message returned none or last respond returned none
   } else {
-    listener.Connection.read_exact failed _ or listener.Connection.send failed _
+    listener.Connection.read_exact failed _
+      or listener.Connection.send failed _
+      or listener.Connection.flush failed _
   }
 
   loop {
     connection.mark_idle()
+
+    // A client isn't silent while it's still taking its answers, so send those before it's timed.
+    must_wait = not has_whole_message(connection.buffered())
+    if must_wait {
+      connection.flush()
+      Slots.note(connection.socket, :waiting(Clock.monotonic()))
+    }
+
     message = read_message(edit connection) else return
+    if must_wait { Slots.note(connection.socket, :answering) }
     connection.send(respond(zone, message) else return)
+  }
+}
+
+fn serve_client(edit connection: listener.Connection, zone: Zone, network: Addr) {
+  // A connection is read and answered only once it's counted in its network's share.
+  claim before answer_queries {
+    last Slots.admit(socket, counted, _) returned :admitted | :replaces(_)
+      and socket == old connection.socket
+      and counted == network
+  }
+
+  // One that's refused or replaced is closed, and no other is.
+  claim after Slots.admit(socket, _, _) returned :refused { Net.close(socket) called }
+  claim after Slots.admit returned :replaces(other) { Net.close(other) called }
+  claim before close_at_once(closed) {
+    last Slots.admit(socket, _, _) returned admission
+      and (admission == :replaces(closed) or (admission is :refused and closed == socket))
+  }
+
+  _slot = take_slot(connection.socket, network) else return
+  answer_queries(edit connection, zone)
+}
+
+pub fn handle_connection(edit connection: listener.Connection, zone: Zone, prefixes: Prefixes) {
+  // A client's network is worked out as it is for a datagram.
+  claim before serve_client(_, records, network) {
+    identical(records, zone)
+      and last listener.Connection.address returned some(client)
+      and network == prefixes.network_of(client)
+  }
+
+  match connection.address() {
+    some(client) => serve_client(edit connection, zone, prefixes.network_of(client))
+    none => close_at_once(connection.socket)  // Its client has reset it already.
   }
 }
 

@@ -5,74 +5,42 @@ import server/scenarios { wait, write_bytes }
 with scenarios
 
 const slot_count = 4
+const share = 2
 const largest_text = "t".repeat(4088)
 const framed_query = concat([[0, 9, 'Q', 0, 0, 0, 7, 3], "big"])
 const framed_reply = concat([[16, 0, 'R', 0, 0, 0, 7, 0, 15, 248], largest_text])
 
+// Each row has two addresses of one network, and one of the next.
+table Neighborhood | first: Str     | second: Str         | stranger: Str {
+  loopback         | "127.66.0.1"   | "127.66.0.255"      | "127.66.1.0"
+  private          | "10.0.0.1"     | "10.0.0.2"          | "10.0.1.1"
+  internet         | "8.8.8.8"      | "8.8.8.9"           | "8.8.9.8"
+  internet_v6      | "2606:4700::1" | "2606:4700:0:ff::1" | "2606:4700:0:100::1"
+}
+
+// On the simulated network every stream's address is 127.0.0.1, but its key shows where it's from.
+fn network_of(socket: net.ConnId) -> Addr {
+  key = Net.peer_key(socket) else panic("a simulated client has a key")
+  client = Neighborhood.all
+    .flat_map(row => [row.first, row.second, row.stranger].filter_map(text => addr.parse(text)))
+    .first_where(address => net.PeerKey.of(address, 0, false).subnet == key.subnet)
+  Prefixes { ipv4: 24, ipv6: 56 }.network_of(client else Addr.v4(0))
+}
+
 fn serve_few() -> u8 {
   records = zone.parse("big text {largest_text}") catch _ { return 2 }
-  has_listened = listener.serve(
-    "127.0.0.1",
-    8090,
-    listener.Options { ..options, max_connections: slot_count },
-    _ => {},
-    connection => handle_connection(edit connection, records),
-    send_no_goodbye,
-  )
-  if has_listened { 0 } else { 1 }
-}
-
-fn is_answered(client: Str) -> Bool {
-  write_bytes(client, framed_query, 100ms).bytes() == framed_reply
-}
-
-// Sends more queries than there's room for the answers to, and reads none of those.
-fn ask_without_reading() -> net.Conn {
-  connection = net.connect("127.0.0.1", 8090)
-  connection.add(framed_query.repeat(100))
-  connection
-}
-
-test "clients that send nothing, or half a query, give their slots to a newcomer" {
-  scenarios.run(serve_few, () => {
-    sent = framed_query[..each(0, 5)]
-    for i in 0..slot_count {
-      expect write_bytes("holder-{i}", sent, 1ms).bytes().is_empty()
-    }
-
-    wait(6s)
-    expect is_answered("newcomer")
-  })
-}
-
-test "clients that are idle after an answer give their slots to a newcomer" {
-  scenarios.run(serve_few, () => {
-    for i in 0..slot_count { expect is_answered("holder-{i}") }
-    expect not is_answered("too-early")
-    wait(6s)
-    expect is_answered("newcomer")
-  })
-}
-
-test "clients that never read lose their slots" {
-  scenarios.run(serve_few, () => {
-    holders = List.filled_by(slot_count, _ => ask_without_reading())
-    wait(9s)
-    expect not is_answered("too-early")
-    wait(2s)
-    expect is_answered("newcomer")
-    expect holders.size == slot_count  // They're open until here.
-  })
-}
-
-test "clients that keep asking keep their slots" {
-  scenarios.run(serve_few, () => {
-    for round in 0..10 {
-      for i in 0..slot_count { expect is_answered("holder-{i}") }
-      expect not is_answered("newcomer-{round}")
-      wait(4s)
-    }
-  })
+  few = listener.Options { ..options, max_connections: slot_count }
+  with Slots = Shares(few.effective_max_connections()) {
+    has_listened = listener.serve(
+      "127.0.0.1",
+      8090,
+      few,
+      _ => {},
+      connection => serve_client(edit connection, records, network_of(connection.socket)),
+      send_no_goodbye,
+    )
+    if has_listened { 0 } else { 1 }
+  }
 }
 
 fn connect_from(address: Str) -> net.Conn {
@@ -96,13 +64,66 @@ fn get_slot_from(address: Str) -> net.Conn? {
   if gets_answer(connection) { connection } else { none }
 }
 
-test "one private address can take every slot, but one Internet address can't" {
-  (address, expected) = each(("10.0.0.1", slot_count), ("8.8.8.8", slot_count - 1))
+// Two networks hold the slots between them, and a newcomer is of a third.
+fn holder_address(index: Int) -> Str {
+  if index % 2 == 0 { "10.0.0.1" } else { "10.0.1.1" }
+}
+
+fn take_every_slot() -> List<net.Conn> {
+  List.filled_by(slot_count, i => get_slot_from(holder_address(i)) else panic("a slot is free"))
+}
+
+fn is_answered(client: Str) -> Bool {
+  write_bytes(client, framed_query, 100ms).bytes() == framed_reply
+}
+
+// Sends more queries than there's room for the answers to, and reads none of those.
+fn ask_without_reading(address: Str) -> net.Conn {
+  connection = connect_from(address)
+  connection.add(framed_query.repeat(100))
+  connection
+}
+
+test "clients that send nothing, or half a query, give their slots to a newcomer" {
   scenarios.run(serve_few, () => {
-    holders = List.filled_by(slot_count, _ => get_slot_from(address))
-    expect holders.count(holder => holder is not none) == expected
-    expect (get_slot_from("9.9.9.9") is not none) == (expected < slot_count)
+    sent = framed_query[..each(0, 5)]
+    holders = List.filled_by(slot_count, i => connect_from(holder_address(i)))
+    for holder in holders { holder.add(sent) }
+    wait(6s)
+    expect holders.all(holder => Net.peek(holder) is :quiet)
+    expect is_answered("newcomer")
+  })
+}
+
+test "clients that are idle after an answer give their slots to a newcomer" {
+  scenarios.run(serve_few, () => {
+    holders = take_every_slot()
+    expect not is_answered("too-early")
+    wait(6s)
+    expect is_answered("newcomer")
     expect holders.size == slot_count  // They're open until here.
+  })
+}
+
+test "clients that never read lose their slots" {
+  scenarios.run(serve_few, () => {
+    holders = List.filled_by(slot_count, i => ask_without_reading(holder_address(i)))
+    wait(9s)
+    expect not is_answered("too-early")
+    wait(2s)
+    expect is_answered("newcomer")
+    expect holders.size == slot_count  // They're open until here.
+  })
+}
+
+test "clients that keep asking keep their slots" {
+  scenarios.run(serve_few, () => {
+    holders = take_every_slot()
+    for round in 0..10 {
+      expect holders.all(gets_answer)
+      expect not is_answered("newcomer-{round}")
+      wait(4s)
+    }
   })
 }
 
@@ -115,12 +136,110 @@ test "with slots to spare, a connection is closed only after 30 s of silence" {
   })
 }
 
-// Each row has two addresses of one network, and one of the next.
-table Neighborhood | first: Str     | second: Str         | stranger: Str {
-  loopback         | "127.66.0.1"   | "127.66.0.255"      | "127.66.1.0"
-  private          | "10.0.0.1"     | "10.0.0.2"          | "10.0.1.1"
-  internet         | "8.8.8.8"      | "8.8.8.9"           | "8.8.9.8"
-  internet_v6      | "2606:4700::1" | "2606:4700:0:ff::1" | "2606:4700:0:100::1"
+fn take_share(address: Str) -> List<net.Conn> {
+  List.filled_by(share, _ => get_slot_from(address) else panic("{address} gets its share"))
+}
+
+test "a network gets half of the slots, whatever kind of address it has" {
+  neighborhood = each(Neighborhood.all)
+  scenarios.run(serve_few, () => {
+    holders = take_share(neighborhood.first)
+    expect get_slot_from(neighborhood.first) is none and get_slot_from(neighborhood.second) is none
+    strangers = take_share(neighborhood.stranger)
+    expect holders.all(gets_answer) and strangers.all(gets_answer)
+  })
+}
+
+test "clients that connect at once get no more than their network's share" {
+  scenarios.run(serve_few, () => {
+    clients = simulate(only: [], () => tasks.map_index(6, _ => get_slot_from("10.0.0.1")))
+    expect clients.count(client => client is not none) == share
+  })
+}
+
+test "connections that keep asking keep their network's share, for as long as they like" {
+  scenarios.run(serve_few, () => {
+    holders = take_share("10.0.0.1")
+    for _ in 0..100 {
+      wait(4s)
+      expect get_slot_from("10.0.0.2") is none
+      expect holders.all(gets_answer)
+    }
+  })
+}
+
+test "the connection that's been silent longest makes way for a neighbor, however full the rest is" {
+  neighborhood = each(Neighborhood.all)
+  other_count = each(0..=share)
+  scenarios.run(serve_few, () => {
+    holders = take_share(neighborhood.first)
+    wait(1s)
+    expect gets_answer(holders[0])
+    others = List.filled_by(other_count, _ => connect_from(neighborhood.stranger))
+    wait(3s)
+    expect others.all(gets_answer) and get_slot_from(neighborhood.second) is none
+    wait(3s)
+    newcomer = get_slot_from(neighborhood.second)
+    expect newcomer is not none and gets_answer(holders[0]) and not gets_answer(holders[1])
+    expect others.all(gets_answer)
+  })
+}
+
+test "connections that have stopped asking or reading make way for a neighbor in about 10 s" {
+  opening = each(Opening.all)
+  scenarios.run(serve_few, () => {
+    holders = List.filled_by(share, _ => connect_from("10.0.0.1"))
+    for holder in holders { holder.add(opening.bytes) }
+    wait(10_500ms)
+    expect take_share("10.0.0.2").size == share and holders.size == share
+  })
+}
+
+test "a client that's still reading its answers doesn't make way" {
+  scenarios.run(serve_few, () => {
+    // Its last query is cut short, so the server holds back its replies until it has to wait.
+    (query_count, extra) = each((100, 0), (30, 0), (30, 5))
+    holders = List.filled_by(share, _ => connect_from("10.0.0.1"))
+    for holder in holders {
+      holder.add(framed_query.repeat(query_count) + framed_query[..extra])
+    }
+
+    wait(7s)
+    expect get_slot_from("10.0.0.2") is none
+    for holder in holders {
+      var unread = framed_reply.size * query_count
+      while unread > 0 {
+        unread -= (holder.next() else panic("a reader is cut off")).size
+      }
+    }
+  })
+}
+
+type Ending = closed | reset | garbage | web_request | timeout
+
+test "a connection that ends, for whatever reason, no longer counts" {
+  ending = each(Ending.all)
+  scenarios.run(serve_few, () => {
+    kept = connect_from("10.0.0.1")
+    for _ in 0..3 {
+      ended = connect_from("10.0.0.1")
+      expect gets_answer(kept) and get_slot_from("10.0.0.2") is none
+      match ending {
+        :closed => Net.close(ended)
+        :reset => net.reset(ended)
+        :garbage => ended.add(Opening.garbage.bytes)
+        :web_request => ended.add(Opening.web_request.bytes)
+        :timeout => for _ in 0..31 {
+          wait(1s)
+          expect gets_answer(kept)
+        }
+      }
+
+      wait(10ms)
+      expect get_slot_from("10.0.0.2") is not none
+      wait(10ms)
+    }
+  })
 }
 
 // What a client sends as it connects. It never reads, and it closes only if a step says so.
@@ -156,7 +275,7 @@ test "whatever one network does, the next can have the other half of the slots" 
       }
 
       wait(10ms)
-      strangers = List.filled_by(slot_count / 2, _ => get_slot_from(neighborhood.stranger))
+      strangers = List.filled_by(share, _ => get_slot_from(neighborhood.stranger))
       expect strangers.all(stranger => stranger is not none)
     }
   })

@@ -16,10 +16,11 @@ const client_count = 300
 
 fn text_of(size: Int) -> Text { "t".repeat(size) }
 
+// They come from many networks, so that they get every slot.
 fn admitted_clients(port: net.Port) -> List<net.Conn> {
   var clients = List<net.Conn>()
   while clients.size < client_count {
-    client = net.connect("127.0.0.1", port)
+    client = harness.connect_from("127.9.{clients.size % 256}.1", port)
     is_admitted = harness.is_answered(client, "n900", text_reply(text_of(900))) catch _ { false }
     if not is_admitted { break }
     clients.push(client)

@@ -11,7 +11,8 @@ const share = 80
 fn with_server<E>(port: net.Port, options: [Text], checks: fn() fails E) {
   var all_options: List<Text> = ["--listen=127.0.0.1:{port}"]
   all_options.extend(options)
-  harness.with_server("www text hi", all_options, harness.file_limit(file_count), checks: checks)
+  zone = "www text hi\nbig text {"t".repeat(4088)}"
+  harness.with_server(zone, all_options, harness.file_limit(file_count), checks: checks)
 }
 
 fn is_answered(connection: net.Conn) -> Bool {
@@ -68,15 +69,27 @@ fn check_wider_prefix(port: net.Port) {
   keep_asking(holders)
 }
 
-fn check_silent_network(port: net.Port) {
-  holders = take_slots(port, List.filled(200, "127.66.0.1"))
-  deadline = Clock.monotonic() + 11s
+fn wait_for_slot(port: net.Port, timeout: Duration) {
+  deadline = Clock.monotonic() + timeout
   while not is_answered(connect_from("127.66.0.2", port)) {
-    check(Clock.monotonic() < deadline, "a silent connection makes way for its neighbor")
+    check(Clock.monotonic() < deadline, "a connection makes way for its neighbor")
     _ = tasks.sleep(500ms)
   }
+}
 
+fn check_silent_network(port: net.Port) {
+  holders = take_slots(port, List.filled(200, "127.66.0.1"))
+  wait_for_slot(port, 11s)
   check(holders.count(holder => is_answered(holder)) == share - 1, "only one has made way")
+}
+
+// Each one's answers come to 12 MB, which is more than the system will buffer. The wait should take
+// 10 s. Sooner than 30 s, it's not just the timeout for silence.
+fn check_network_that_never_reads(port: net.Port) {
+  holders = take_slots(port, List.filled(200, "127.66.0.1"))
+  for holder in holders { holder.add(framed(query("big")).repeat(3000)) }
+  wait_for_slot(port, 20s)
+  for holder in holders { Net.close(holder) }
 }
 
 fn main() {
@@ -84,4 +97,5 @@ fn main() {
   with_server(port, [], () => check_busy_network(port))
   with_server(port, ["--ipv4-prefix=16"], () => check_wider_prefix(port))
   with_server(port, [], () => check_silent_network(port))
+  with_server(port, [], () => check_network_that_never_reads(port))
 }

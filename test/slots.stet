@@ -13,11 +13,11 @@ fn is_answered(connection: net.Conn) -> Bool {
   harness.is_answered(connection, "big", text_reply(largest_text)) catch _ { false }
 }
 
-// Opens connections, and has each one answered, until the server turns one away.
+// Opens connections from many networks, and has each one answered, until the server turns one away.
 fn take_every_slot(port: net.Port) -> List<net.Conn> {
   var holders = List<net.Conn>()
   loop {
-    connection = net.connect("127.0.0.1", port)
+    connection = harness.connect_from("127.1.{holders.size}.1", port)
     if not is_answered(connection) { return holders }
     holders.push(connection)
     check(holders.size < file_count, "the slots fill up")
@@ -27,6 +27,7 @@ fn take_every_slot(port: net.Port) -> List<net.Conn> {
 fn check_newcomer(port: net.Port, habit: Habit) {
   holders = take_every_slot(port)
   check(not holders.is_empty(), "the first clients are answered")
+  check(not is_answered(net.connect("127.0.0.1", port)), "no slot is left for a third network")
   if habit is :never_reading {
     // Each one's answers come to 12 MB, which is more than the system will buffer.
     for holder in holders { holder.add(framed(query("big")).repeat(3000)) }
