@@ -1,19 +1,7 @@
 # Notes
 
 ## Open questions about the spec
-- **When does a refused count start again?** The spec doesn't say. Here it runs for as long as its
-  entry is in the table, through quiet spells and full answers. If it started again with each
-  window, a client that's refused once in each window would never be told to use the stream.
-- **What gives way when the table is full?** The entry that was least recently asked for is
-  forgotten, and starts again with a whole allowance and a refused count of zero. So the table's
-  bound wins over rules 1 and 3. A forger who goes round more pairs of network and answer than the
-  table holds is never refused, and if the zone has that many answers, one victim can be in every
-  pair. Each round wins a new allowance for every pair, which matters most with a long window or a
-  small table. The alternative is to refuse new pairs while the table is full of live ones, which
-  would let a forger send every new client to the stream.
-- **When are two answers identical?** Here, when their bytes are the same apart from the id. A reply
-  doesn't repeat the name, so all unknown names share one count, and so do names with the same
-  records. Otherwise a forger could get around the limit by making names up.
+None.
 
 ## Rules that must always hold
 1. Over UDP, no network is sent the same answer more often than the limit in any one window, and an
@@ -38,6 +26,14 @@
    at least one. So one network alone can't keep a client of another from its answer.
 
 ## Other rules
+- Two answers are identical when their bytes are the same apart from the id. A reply doesn't repeat
+  the name, so all unknown names share one count, and so do names with the same records.
+- A refused count runs on for as long as its entry is in the table, through quiet spells and full
+  answers.
+- A full table forgets the entry that was least recently asked for, and never refuses a new pair of
+  network and answer. What's forgotten starts again with a whole allowance and a refused count of
+  zero. So the table's bound wins over rules 1 and 3, and a forger who goes round more pairs than
+  the table holds is never refused, even if one victim is in every pair.
 - Only a full answer that's sent over UDP uses up the allowance. Dropped answers, truncated replies
   and answers over TCP don't. An answer stops counting when it's exactly one window old.
 - "No such name" and "no records of that type" are limited like any other answer.
