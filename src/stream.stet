@@ -169,6 +169,13 @@ fn serve_client(edit connection: listener.Connection, zone: Zone, network: Addr)
       and counted == network
   }
 
+  // Unless it's refused, its queries are answered from this zone, beginning with the first.
+  claim after Slots.admit returned :admitted | :replaces(_) { answer_queries called }
+  claim Slots.admit.calls.size == 1
+  claim before answer_queries(unread, records) {
+    identical(records, zone) and unread.consumed == old connection.consumed
+  }
+
   // One that's refused or replaced is closed, and no other is.
   claim after Slots.admit(socket, _, _) returned :refused { Net.close(socket) called }
   claim after Slots.admit returned :replaces(other) { Net.close(other) called }
@@ -182,9 +189,19 @@ fn serve_client(edit connection: listener.Connection, zone: Zone, network: Addr)
 }
 
 pub fn handle_connection(edit connection: listener.Connection, zone: Zone, prefixes: Prefixes) {
-  // A client's network is worked out as it is for a datagram.
-  claim before serve_client(_, records, network) {
+  // Only `answer_queries` reads from the stream or writes to it.
+  claim never uses network except [
+    answer_queries,
+    close_at_once,
+    listener.Connection.address,
+    Net.is_open,
+  ]
+
+  // Every client is served, and its network is worked out as it is for a datagram.
+  claim serve_client called or last listener.Connection.address returned none
+  claim before serve_client(unread, records, network) {
     identical(records, zone)
+      and unread.consumed == old connection.consumed
       and last listener.Connection.address returned some(client)
       and network == prefixes.network_of(client)
   }
