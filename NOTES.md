@@ -5,14 +5,17 @@ None.
 
 ## Rules that must always hold
 1. Over UDP, no network is sent the same answer more often than the limit in any one window, and an
-   answer that's within the limit is never refused. There are these exceptions:
+   answer for which both its limit and any budget have room is never refused. There are these
+   exceptions:
    - A count that a full table forgets, or that a restart does, starts again with a whole allowance.
    - With a limit over 4096, an answer may count for up to 1/4096 of the window, plus 1 ms, too
      long. So a network may be refused a little early, but never gets more than the limit.
    - Two counts become one if their secret 64-bit hashes collide, so each may be refused early.
+   - An excess may count against the budget for up to a tenth of a window, plus 1 ms, too long.
 2. Two addresses share a network exactly when they're of one family and their leading bits agree.
 3. Of the answers refused for one network and response, exactly those whose refused count is a
-   multiple of the slip ratio get a truncated reply. A ratio of zero sends none.
+   multiple of the slip ratio get a truncated reply. A ratio of zero sends none. It makes no
+   difference whether the limit or the budget refused them.
 4. A truncated reply carries no records, and is never larger than the query that it answers.
 5. The table of counts never holds more than its configured number of entries.
 6. A real client can always get its whole answer over a stream, whatever is forged in its name.
@@ -21,9 +24,15 @@ None.
 7. No datagram stops the server, and one that isn't a query gets no reply.
 8. Once the server has started, no run of datagrams can use up its memory or take the stream away.
    It starts only if the zone and a full table, with every count at its largest, fit in half of the
-   process's memory. It never shrinks the table by itself, or forgets counts early.
+   process's memory. If any budget is set, `--budget-networks` networks at their largest have to fit
+   there too. It never shrinks either table by itself, or forgets counts or spending early.
 9. No network ever holds more than its share of the stream slots, which is half, rounded down, but
    at least one. So one network alone can't keep a client of another from its answer.
+10. In any one window, a network that has a budget is never sent more bytes over UDP than its
+    queries held plus its budget, whatever names are asked and however small the table of counts is.
+    The one exception is spending that's forgotten: by a restart, or because the network was the
+    least recent of `--budget-networks` when one more had to be remembered. Forgetting a count never
+    forgets spending.
 
 ## Other rules
 - Two answers are identical when their bytes are the same apart from the id. A reply doesn't repeat
@@ -33,14 +42,24 @@ None.
 - A full table forgets the entry that was least recently asked for, and never refuses a new pair of
   network and answer. What's forgotten starts again with a whole allowance and a refused count of
   zero. So the table's bound wins over rules 1 and 3, and a forger who goes round more pairs than
-  the table holds is never refused, even if one victim is in every pair.
-- Only a full answer that's sent over UDP uses up the allowance. Dropped answers, truncated replies
-  and answers over TCP don't. An answer stops counting when it's exactly one window old.
+  the table holds is never refused by the limit, even if one victim is in every pair.
+- Only a full answer that's sent over UDP uses up the allowance or the budget, and it uses up both.
+  Dropped answers, truncated replies and answers over TCP don't. An answer stops counting against
+  the limit when it's exactly one window old.
+- Every UDP query from a network that has a budget makes it the most recent, even if it's refused or
+  has no excess. So it can push out another's spending without spending anything itself. A network
+  with no budget, a datagram that isn't a query and a query over TCP never do.
+- A budget of 0 is a budget, and `none` isn't. So ranges that are all `none` need no more memory.
+- A range holds only addresses of its own family, and an IPv4 client of an IPv6 socket is IPv4. So
+  neither `::/0` nor `::ffff:192.0.2.0/120` holds any IPv4 client.
+- A range is given twice even if it's spelled another way, or has another budget. An address with no
+  `/` is a range of that one address, so it needs a prefix of 32 or 128.
 - "No such name" and "no records of that type" are limited like any other answer.
 - An IPv4 client of an IPv6 socket counts as IPv4.
-- Counts are kept in memory, so a restart forgets them. Setting the system's date doesn't move them.
+- Counts and spending are kept in memory, so a restart forgets them. Setting the system's date
+  doesn't move them.
 - The server doesn't start if any line of the zone is bad, or if the records of one name and type
-  don't fit in a reply. So a truncated reply always means that the limit was reached.
+  don't fit in a reply. So a truncated reply always means that the limit or the budget had no room.
 - With `STET_MEMORY=0`, which turns the limit off, the table still has to fit in half of the
   machine's memory. If the server can't tell how much that is, it exits with 1.
 - Records are sent in the file's order, and a repeated line is sent twice. A name exists only if it
