@@ -3,6 +3,7 @@ import addr { Addr }
 import lru { Lru }
 import siphash
 import ./network { Prefixes }
+import ./recent
 import ./tally { Rule, Tally, Verdict }
 import ./wire { Answer }
 
@@ -22,11 +23,8 @@ pub type Limiter { policy: Policy, secret: [u8; 16], tallies: Lru<u64, Tally> }
   // However large the limit is, there's a bound on what a tally remembers.
   claim every entry in @tallies.entries { entry.value.is_small(@policy.rule) }
 
-  claim every entry in @tallies.entries {
-    entry.value.is_kept_by(@policy.rule) and lru.never_expires(entry)
-  }
-  claim lru.is_well_formed(@tallies) and lru.is_within_limits(@tallies)
-  claim @tallies.max_entries == @policy.max_entries and @tallies.max_weight == 0
+  claim every entry in @tallies.entries { entry.value.is_kept_by(@policy.rule) }
+  claim recent.is_sized(@tallies, @policy.max_entries)
 
 // `secret` has to be unpredictable, or a forger could make two tallies share a key.
 pub fn Limiter.new(policy: Policy, secret: [u8; 16]) -> Limiter {
@@ -38,43 +36,6 @@ pub fn Limiter.new(policy: Policy, secret: [u8; 16]) -> Limiter {
 fn Limiter.key_for(self, client: Addr, answer: Answer) -> u64 {
   answer_hash = siphash.siphash(@secret, answer.bytes)
   siphash.siphash13(@secret, answer_hash, @policy.prefixes.network_of(client).bytes())
-}
-
-spec fn Limiter.has_forgotten(self, before: Limiter, key: u64) -> Bool {
-  lru.value_of(before.tallies, key) is not none and lru.value_of(@tallies, key) is none
-}
-
-// Whether every tally but the one for `key` is as it was in `before`. If `key` is new to a full
-// table, one of them may have given way.
-spec fn Limiter.leaves_others_alone(self, before: Limiter, key: u64) -> Bool {
-  needs_room = lru.value_of(before.tallies, key) is none
-    and before.tallies.entries.size == before.policy.max_entries
-  (every other: u64 {
-    other == key
-      or identical(lru.value_of(@tallies, other), lru.value_of(before.tallies, other))
-      or (needs_room and @has_forgotten(before, other))
-  })
-    and every a: u64 {
-      every b: u64 {
-        if @has_forgotten(before, a) and @has_forgotten(before, b) { a == b }
-      }
-    }
-}
-
-// Returns the index of the tally for `key`, which is new if the table had none.
-fn Limiter.find_or_add(edit self, key: u64) -> Int {
-  claim @policy == old @policy and @secret == old @secret
-  claim 0 <= result < @tallies.entries.size and @tallies.entries[result].key == key
-  claim identical(@tallies.entries[result].value, lru.value_of(old @tallies, key) else Tally.new())
-  claim @leaves_others_alone(old self, key)
-
-  if @tallies.peek_index(key) is none {
-    // `put` would make room by itself, but it doesn't claim to evict only one entry.
-    if @tallies.size() == @policy.max_entries { _ = @tallies.pop_oldest() }
-    _ = @tallies.put(key, Tally.new(), weight: 0)
-  }
-
-  @tallies.find_index(key) else panic("the key is in the table")
 }
 
 // Whether `verdict` is right for the tally that `before` had of this client's network and this
@@ -91,7 +52,7 @@ pub spec fn Limiter.follows(
   earlier = lru.value_of(before.tallies, key) else Tally.new()
   @policy == before.policy
     and @secret == before.secret
-    and @leaves_others_alone(before, key)
+    and recent.leaves_others_alone(@tallies, before.tallies, key)
     and lru.value_of(@tallies, key) is some(later)
     and later.follows(earlier, @policy.rule, now, verdict)
 }
@@ -101,7 +62,7 @@ pub fn Limiter.judge(edit self, client: Addr, answer: Answer, now: MonotonicTime
   claim @follows(old self, client, answer, now, result)
 
   key = @key_for(client, answer)
-  index = @find_or_add(key)
+  index = recent.find_or_add(edit @tallies, key, Tally.new())
   spec before = @tallies
   verdict = @tallies.value(index).judge(@policy.rule, now)
   proof lru.value_of_after_update(@tallies, before, index, key)
