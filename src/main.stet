@@ -9,14 +9,14 @@ import ./footprint
 import ./limiter { Limiter, Policy, TableSize }
 import ./network { Ipv4Prefix, Ipv6Prefix, Prefixes }
 import ./shares { Shares }
+import ./spending { WindowLength }
 import ./stream
 import ./tally { Rule, SlipRatio }
 import ./zone { Zone }
 
-// These three bounds are the widest that rate_limit allows.
+// These two bounds are the widest that rate_limit allows.
 const max_exact_limit = 4096
 type AnswerLimit = Int where 1 <= it <= 0x7fff_ffff
-type WindowLength = Duration where 0s < it <= 8784h
 
 // Answers lookups from a zone file, and limits the identical answers that a network gets over UDP.
 data Options is cli.Cli {
