@@ -2,6 +2,7 @@
 import addr { Addr }
 import net
 import ./limiter { Limiter }
+import ./spending { Exchange }
 import ./tally { Verdict }
 import ./wire
 import ./zone { Zone }
@@ -22,9 +23,21 @@ fn respond(
 ) -> List<u8>? {
   // A query gets what the limiter's rules say. Anything else gets nothing, and isn't counted.
   claim match wire.parse_query(packet) {
-    some(query) =>
-      limiter.follows(old limiter, client, zone.answer(query), now, verdict_seen(result))
+    some(query) => limiter.follows(
+      old limiter,
+      client,
+      packet.size,
+      zone.answer(query),
+      now,
+      verdict_seen(result),
+    )
     none => result is none and identical(limiter, old limiter)
+  }
+
+  // The network's spending has the real sizes of the query and of whatever is sent back.
+  claim if wire.parse_query(packet) is not none {
+    exchange = Exchange { query_size: packet.size, reply_size: result?.size else 0 }
+    limiter.has_charged(old limiter, client, exchange, now)
   }
 
   // A full reply holds the very answer that was counted.
@@ -47,7 +60,7 @@ fn respond(
 
   query = try wire.parse_query(packet)
   answer = zone.answer(query)
-  match limiter.judge(client, answer, now) {
+  match limiter.judge(client, packet.size, answer, now) {
     :send => wire.reply(query.id, answer)
     :slip => wire.truncated_reply(query.id)
     :drop => none
@@ -81,7 +94,7 @@ pub fn serve(socket: net.Socket, zone: Zone, edit limiter: Limiter) {
       and after Udp.receive returned :ok(_, _) { Clock.monotonic called }
   }
 
-  // Each datagram finds the counts as the one before left them.
+  // Each datagram finds the counts and the spending as the one before left them.
   claim before respond(counts, _, _, _, _) {
     if respond never called {
       identical(counts, old limiter)

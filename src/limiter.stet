@@ -1,17 +1,27 @@
-// The table of counts, which has a tally for each network and answer that was asked for lately.
+// Decides which answers are sent over UDP. Its table of counts has a tally for each network and
+// answer that was asked for lately, and its ledger has what each network has spent of its budget.
 import addr { Addr }
 import lru { Lru }
 import siphash
+import ./budgets { Budgets }
+import ./ledger { Ledger, NetworkCount }
 import ./network { Prefixes }
 import ./recent
+import ./spending { Exchange }
 import ./tally { Rule, Tally, Verdict }
 import ./wire { Answer }
 
 pub type TableSize = Int where it >= 1
 
-pub data Policy { prefixes: Prefixes, rule: Rule, max_entries: TableSize }
+pub data Policy {
+  prefixes: Prefixes,
+  rule: Rule,
+  max_entries: TableSize,
+  budgets: Budgets,
+  max_networks: NetworkCount,
+}
 
-pub type Limiter { policy: Policy, secret: [u8; 16], tallies: Lru<u64, Tally> }
+pub type Limiter { policy: Policy, secret: [u8; 16], tallies: Lru<u64, Tally>, ledger: Ledger }
   // The table never holds more than its configured number of entries.
   claim @tallies.entries.size <= @policy.max_entries
 
@@ -26,11 +36,20 @@ pub type Limiter { policy: Policy, secret: [u8; 16], tallies: Lru<u64, Tally> }
   claim every entry in @tallies.entries { entry.value.is_kept_by(@policy.rule) }
   claim recent.is_sized(@tallies, @policy.max_entries)
 
+  // The ledger has the policy's budgets and size, and the limit's window.
+  claim identical(@ledger.budgets, @policy.budgets) and @ledger.max_networks == @policy.max_networks
+  claim @ledger.window == @policy.rule.limit.per
+
 // `secret` has to be unpredictable, or a forger could make two tallies share a key.
 pub fn Limiter.new(policy: Policy, secret: [u8; 16]) -> Limiter {
   claim result.policy == policy and result.secret == secret and result.tallies.entries.is_empty()
 
-  Limiter { policy, secret, tallies: Lru.new(policy.max_entries, max_weight: 0) }
+  Limiter {
+    policy,
+    secret,
+    tallies: Lru.new(policy.max_entries, max_weight: 0),
+    ledger: Ledger(policy.budgets, policy.rule.limit.per, policy.max_networks),
+  }
 }
 
 fn Limiter.key_for(self, client: Addr, answer: Answer) -> u64 {
@@ -39,37 +58,81 @@ fn Limiter.key_for(self, client: Addr, answer: Answer) -> u64 {
 }
 
 // Whether `verdict` is right for the tally that `before` had of this client's network and this
-// answer, and this limiter has recorded it there and nowhere else.
+// answer, and this limiter has recorded it there and in no other. If the network's budget has no
+// room for the answer, that's a refusal like any other.
 pub spec fn Limiter.follows(
   self,
   before: Limiter,
   client: Addr,
+  query_size: Size,
   answer: Answer,
   now: MonotonicTime,
   verdict: Verdict,
 ) -> Bool {
   key = before.key_for(client, answer)
   earlier = lru.value_of(before.tallies, key) else Tally.new()
+  in_full = Exchange { query_size, reply_size: answer.reply_size() }
   @policy == before.policy
     and @secret == before.secret
     and recent.leaves_others_alone(@tallies, before.tallies, key)
     and lru.value_of(@tallies, key) is some(later)
-    and later.follows(earlier, @policy.rule, now, verdict)
+    and if before.ledger.has_room(@policy.prefixes.network_of(client), in_full, now) {
+      later.follows(earlier, @policy.rule, now, verdict)
+    } else {
+      later.follows_refusal(earlier, @policy.rule, verdict)
+    }
+}
+
+// Whether the ledger is that of `before`, with this exchange recorded for the client's network.
+pub spec fn Limiter.has_charged(
+  self,
+  before: Limiter,
+  client: Addr,
+  exchange: Exchange,
+  now: MonotonicTime,
+) -> Bool {
+  @ledger.follows(before.ledger, @policy.prefixes.network_of(client), exchange, now)
+}
+
+fn reply_size(answer: Answer, verdict: Verdict) -> Size {
+  match verdict {
+    :send => answer.reply_size()
+    :slip => wire.truncated_reply_size
+    :drop => 0
+  }
 }
 
 // A refusal counts as a use of its entry too, so a flood keeps its own tally in the table.
-pub fn Limiter.judge(edit self, client: Addr, answer: Answer, now: MonotonicTime) -> Verdict {
-  claim @follows(old self, client, answer, now, result)
+pub fn Limiter.judge(
+  edit self,
+  client: Addr,
+  query_size: Size,
+  answer: Answer,
+  now: MonotonicTime,
+) -> Verdict {
+  proved require query_size >= wire.truncated_reply_size
+  claim @follows(old self, client, query_size, answer, now, result)
+  claim @has_charged(
+    old self,
+    client,
+    Exchange { query_size, reply_size: reply_size(answer, result) },
+    now,
+  )
 
+  network = @policy.prefixes.network_of(client)
+  has_room =
+    @ledger.has_room(network, Exchange { query_size, reply_size: answer.reply_size() }, now)
   key = @key_for(client, answer)
   index = recent.find_or_add(edit @tallies, key, Tally.new())
   spec before = @tallies
-  verdict = @tallies.value(index).judge(@policy.rule, now)
+  edit count = @tallies.value(index)
+  verdict = if has_room { count.judge(@policy.rule, now) } else { count.refuse(@policy.rule) }
   proof lru.value_of_after_update(@tallies, before, index, key)
   prove every other: u64 {
     other == key or identical(lru.value_of(@tallies, other), lru.value_of(before, other))
   }
 
+  @ledger.record(network, Exchange { query_size, reply_size: reply_size(answer, verdict) }, now)
   verdict
 }
 

@@ -3,6 +3,7 @@ import rate_limit { WindowLimit }
 import ./tally { SlipRatio }
 
 const start = MonotonicTime.distant_past() + 1h
+const query_size = 9
 
 fn address(text: Str) -> Addr { addr.parse(text) else panic("a test's address is valid") }
 
@@ -13,11 +14,11 @@ fn answer_with(value: [u8]) -> Answer {
 fn new_limiter(limit: Int, max_entries: TableSize = 100, slip_ratio: SlipRatio = 0) -> Limiter {
   prefixes = Prefixes { ipv4: 24, ipv6: 56 }
   rule = Rule { limit: WindowLimit { n: limit, per: 1s }, slip_ratio }
-  Limiter(Policy { prefixes, rule, max_entries }, [7; 16])
+  Limiter(Policy { prefixes, rule, max_entries, budgets: Budgets {}, max_networks: 1 }, [7; 16])
 }
 
 fn Limiter.ask(edit self, client: Str, after: Duration = 0s) -> Verdict {
-  @judge(address(client), wire.no_such_name, start + after)
+  @judge(address(client), query_size, wire.no_such_name, start + after)
 }
 
 test "the window slides, and refusals don't use it up" {
@@ -84,7 +85,7 @@ test "the largest answers have their own counts if they differ in any one byte" 
   for at in 0..4088 {
     var value = List.filled(4088, u8('a'))
     value[at] = 'b'
-    expect limiter.judge(address("192.0.2.1"), answer_with(value), start) == :send
+    expect limiter.judge(address("192.0.2.1"), query_size, answer_with(value), start) == :send
   }
 }
 
@@ -150,7 +151,8 @@ test "the limiter agrees with a plain model" (
       :pause(quarters) => model.now += quarters
       :ask(client, is_known_name, times) => for _ in 0..times {
         answer = if is_known_name { wire.no_records } else { wire.no_such_name }
-        verdict = limiter.judge(address(client.address), answer, start + 250ms * model.now)
+        verdict =
+          limiter.judge(address(client.address), query_size, answer, start + 250ms * model.now)
         expect verdict == model.judge((client.network, "{is_known_name}"))
         expect limiter.tallies.size() == model.entries.size
       }
@@ -176,7 +178,8 @@ test "the limiter agrees with the model over a long run that keeps the table ful
     (network, host) = (rng.below(1 + rng.below(16)), rng.below(256))
     client = if network % 2 == 0 { "10.0.{network}.{host}" } else { "a:0:0:{network}00::{host}" }
     value = "answer {rng.below(4)}"
-    verdict = limiter.judge(address(client), answer_with(value), start + 250ms * model.now)
+    verdict =
+      limiter.judge(address(client), query_size, answer_with(value), start + 250ms * model.now)
     expect verdict == model.judge(("{network}", value))
     expect limiter.tallies.size() == model.entries.size
   }

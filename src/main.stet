@@ -4,12 +4,14 @@ import net
 import rate_limit { WindowLimit }
 import tasks
 import server/listener
+import ./budgets { Budgets }
 import ./datagrams
 import ./footprint
+import ./ledger { NetworkCount }
 import ./limiter { Limiter, Policy, TableSize }
 import ./network { Ipv4Prefix, Ipv6Prefix, Prefixes }
 import ./shares { Shares }
-import ./spending { WindowLength }
+import ./spending { Budget, WindowLength }
 import ./stream
 import ./tally { Rule, SlipRatio }
 import ./zone { Zone }
@@ -32,6 +34,8 @@ data LimitOptions is cli.Cli {
   ipv4_prefix: Ipv4Prefix = 24,  // how many leading bits make an IPv4 network
   ipv6_prefix: Ipv6Prefix = 56,  // how many leading bits make an IPv6 network
   table_size: TableSize = 100_000,  // the most entries that the table of counts holds
+  budget: Budget?,  // the most bytes that a network's answers exceed its queries by, in one window
+  budget_networks: NetworkCount = 10_000,  // the most networks whose spending is remembered
 }
 
 fn LimitOptions.policy(self) -> Policy {
@@ -42,6 +46,8 @@ fn LimitOptions.policy(self) -> Policy {
       slip_ratio: @slip,
     },
     max_entries: @table_size,
+    budgets: Budgets { everywhere: @budget },
+    max_networks: @budget_networks,
   }
 }
 

@@ -13,29 +13,29 @@ const www_reply: List<u8> = ['R', 0, 0, 0, 7, 0, 0, 4, 192, 0, 2, 1]
 const no_such_name_reply: List<u8> = ['R', 0, 0, 0, 7, 1]
 const truncated_reply: List<u8> = ['R', 0, 0, 0, 7, 3]
 
-fn with_server(options: [Str], scenario: fn()) {
+fn with_server(options: [Str], zone_file: Str = zone_text, scenario: fn()) {
   var settings: List<Str> = ["--listen", "[::]:8090", "--zone", "zone"]
   settings.extend(options)
-  scenarios.run(main, settings: settings, files: [("zone", zone_text)], () => {
+  scenarios.run(main, settings: settings, files: [("zone", zone_file)], () => {
     udp_connect_to("udp", 8090)
     scenario()
   })
 }
 
-fn query(name: Str) -> List<u8> { concat([['Q', 0, 0, 0, 7, 1], name]) }
+fn query(name: Str, type_code: u8 = 1) -> List<u8> { concat([['Q', 0, 0, 0, 7, type_code], name]) }
 
 // Returns the reply, which is empty if there's none.
 fn send(packet: [u8], client: Str = "udp") -> List<u8> {
   write_bytes(client, packet, 100ms).bytes()
 }
 
-// Sends a query for www from each address in turn. Returns all that the server sends, with the
+// Sends `packet` from each address in turn. Returns all that the server sends, with the
 // address that it's for, since the simulated network delivers nothing to a forged one.
-fn ask_from(addresses: [Str]) -> List<(Text, List<u8>)> {
+fn ask_from(addresses: [Str], packet: List<u8> = query("www")) -> List<(Text, List<u8>)> {
   earlier_count = Udp.reply.calls.size
   for address in addresses {
     fake_net.at(address)
-    expect Udp.send(net.listen_udp("::", 0), "::1", 8090, query("www")) == :sent
+    expect Udp.send(net.listen_udp("::", 0), "::1", 8090, packet) == :sent
     wait(1ms)
   }
 
@@ -74,10 +74,13 @@ test "a bad zone file stops the server from starting, and its line is named" {
 
 test "each option reaches the policy" {
   words = "--limit 100 --window 3s --slip 4 --ipv4-prefix 5 --ipv6-prefix 6 --table-size 7"
+    + " --budget 8 --budget-networks 9"
   expect cli.parse<LimitOptions>("resolver", words.words().list()).policy() == Policy {
     prefixes: Prefixes { ipv4: 5, ipv6: 6 },
     rule: Rule { limit: WindowLimit { n: 100, per: 3s, exact: 4096 }, slip_ratio: 4 },
     max_entries: 7,
+    budgets: Budgets { everywhere: 8 },
+    max_networks: 9,
   }
 }
 
@@ -86,6 +89,8 @@ test "the defaults are those in README.md" {
     prefixes: Prefixes { ipv4: 24, ipv6: 56 },
     rule: Rule { limit: WindowLimit { n: 5, per: 1s, exact: 4096 }, slip_ratio: 2 },
     max_entries: 100_000,
+    budgets: Budgets {},
+    max_networks: 10_000,
   }
 }
 
@@ -94,6 +99,7 @@ test "an option that's out of range is refused" {
     expect run_command("--listen 127.0.0.1:0 --zone zone").exit_code == 2
     for option in [
       "limit 0", "window 0s", "slip -1", "ipv4-prefix 33", "ipv6-prefix 129", "table-size 0",
+      "budget -1", "budget 2147483648", "budget none", "budget-networks 0",
     ] {
       result = run_command("--listen 127.0.0.1:8090 --zone zone --{option}")
       expect result.exit_code == 2 and result.stderr.contains(option.cut(' ').0)
@@ -304,5 +310,112 @@ test "the server exits with 1 if its UDP socket fails, and doesn't go on with on
     Udp.receive.answer_next(:closed)
     _ = ask_from(["192.0.2.1"])  // The server is already waiting, so it's the next call that fails.
     expect since.exit_codes() == [1]
+  })
+}
+
+// In the zone for the budget's tests, each of n00 to n99 has an excess of 100, mid has 50, big has
+// 1000, and www.example has none.
+fn text_of(name: Str) -> Text {
+  name.pad_end(if name == "mid" { 51 } else if name == "big" { 1001 } else { 101 }, '.')
+}
+
+fn numbered_names(count: Int) -> List<Text> { List.filled_by(count, n => "n{n.zero_pad(2)}") }
+
+fn text_reply(name: Str) -> List<u8> {
+  concat([['R', 0, 0, 0, 7, 0], u16(text_of(name).size).be_bytes(), text_of(name)])
+}
+
+fn with_budget_server(options: Str, scenario: fn()) {
+  lines = (numbered_names(100) + ["mid", "big"]).map(name => "{name} text {text_of(name)}\n")
+  words = "--window 1m --slip 1 {options}"
+  with_server(words.words().list(), lines.join("") + "www.example ipv4 192.0.2.1", scenario)
+}
+
+// Asks for each name in turn. Returns F for each full answer, T for each truncated reply, and a dot
+// where there's no reply.
+fn marks(names: Str, from: Str = "127.1.0.1") -> Text {
+  names.words()
+    .map(name => {
+      (packet, full) = if name == "www.example" {
+        (query(name), www_reply)
+      } else {
+        (query(name, 3), text_reply(name))
+      }
+
+      [(recipient, reply)] = ask_from([from], packet) else return "."
+      expect from.ends_with(recipient) and (reply == full or reply == truncated_reply)
+      if reply == full { "F" } else { "T" }
+    })
+    .join("")
+}
+
+test "a network's names share its budget, and its refusals slip by their own counts" {
+  with_budget_server("--budget 300 --slip 2", () => {
+    expect marks("n00 n01 n02") == "FFF"
+    expect marks("n03 n03 n03 n03 n04 n05", "127.1.0.2") == ".T.T.."
+    expect send(framed(query("n03", 3)), "tcp") == framed(text_reply("n03"))
+    expect marks("www.example ".repeat(6), "127.1.0.2") == "FFFFF."
+    expect marks("n03", "127.2.0.1") == "F"
+  })
+}
+
+test "a refused large answer doesn't block a smaller one that fits" {
+  with_budget_server("--budget 250", () => expect marks("big n00 n01 n02 mid mid") == "TFFTFT")
+}
+
+test "a budget of 0 allows only the answers that have no excess" {
+  with_budget_server("--budget 0", () => {
+    expect marks("mid www.example") == "TF"
+    expect send(query("unknown")) == no_such_name_reply
+  })
+}
+
+test "an answer that the limit refuses uses none of the budget" {
+  with_budget_server("--budget 300 --limit 1", () => {
+    expect marks("n00 n00 n00 n00 n00 n01 n02 n03") == "FTTTTFFT"
+  })
+}
+
+test "the budget's window slides, and an answer that it refuses uses none of the limit" {
+  with_budget_server("--budget 200 --limit 1 --window 2s", () => {
+    expect marks("n00") == "F"
+    wait(1s)
+    expect marks("n01 n02") == "FT"
+    wait(1.5s)
+    expect marks("n02 n03") == "FT"
+  })
+}
+
+test "forgetting a count doesn't forget spending" {
+  with_budget_server("--budget 200 --table-size 1", () => {
+    expect marks("n00 n01 ".repeat(50)) == "FF" + "T".repeat(98)
+  })
+}
+
+test "the spending of the least recent network is forgotten" {
+  with_budget_server("--budget 100 --budget-networks 2", () => {
+    asked = [(1, "n00"), (2, "n00"), (1, "n01"), (3, "n00"), (1, "n01"), (2, "n01")]
+    expect asked.map(((network, name)) => marks(name, "127.{network}.0.1")).join("") == "FFTFTF"
+  })
+}
+
+test "a stream, or a datagram that isn't a query, neither spends nor pushes spending out" {
+  with_budget_server("--budget 100 --budget-networks 1", () => {
+    expect send(framed(query("n00", 3)), "tcp") == framed(text_reply("n00"))
+    expect marks("n00", "127.0.0.1") == "F"
+    expect marks("n00") == "F"
+    expect send(framed(query("n01", 3)), "tcp") == framed(text_reply("n01"))
+    expect ask_from(["127.2.0.1"], www_reply).is_empty()
+    expect marks("n01") == "T"
+  })
+}
+
+test "clients that ask at once share one budget" {
+  with_budget_server("--budget 200", () => {
+    names = numbered_names(6)
+    for name in names { udp_connect_to(name, 8090) }
+    replies = simulate(only: [], () => tasks.map(names, name => send(query(name, 3), name)))
+    expect names.count(name => replies.has(text_reply(name))) == 2
+    expect replies.count(reply => reply == truncated_reply) == 4
   })
 }

@@ -76,10 +76,16 @@ pub spec fn Tally.follows(
         and @refused == before.refused
     } else {
       count_within(before.sent_at, longest_memory(rule.limit), time) >= rule.limit.n
-        and @sent_at == before.sent_at
-        and @refused == before.refused + 1
-        and (verdict is :slip) == (rule.slip_ratio != 0 and @refused % rule.slip_ratio == 0)
+        and @follows_refusal(before, rule, verdict)
     }
+}
+
+// Whether `verdict` is right for one more refusal, which has used up none of the allowance.
+pub spec fn Tally.follows_refusal(self, before: Tally, rule: Rule, verdict: Verdict) -> Bool {
+  verdict is not :send
+    and @sent_at == before.sent_at
+    and @refused == before.refused + 1
+    and (verdict is :slip) == (rule.slip_ratio != 0 and @refused % rule.slip_ratio == 0)
 }
 
 pub fn Tally.new() -> Tally {
@@ -135,6 +141,13 @@ pub fn Tally.judge(edit self, rule: Rule, now: MonotonicTime) -> Verdict {
     @sent_at = proof_only(@sent_at + [@latest()])
     return :send
   }
+
+  @refuse(rule)
+}
+
+// Counts a refusal, whether it's the limit's or the budget's.
+pub fn Tally.refuse(edit self, rule: Rule) -> Verdict {
+  claim @follows_refusal(old self, rule, result) and identical(@window, old @window)
 
   @refused = @refused.checked_add(1) else count_is_full()
   if rule.slip_ratio > 0 and @refused % rule.slip_ratio == 0 { :slip } else { :drop }

@@ -12,6 +12,7 @@ const max_name_size = 255
 
 pub const max_query_size = header_size + max_name_size
 pub const max_reply_size = 4096
+pub const truncated_reply_size = header_size
 
 pub table RecordType | code: u8 {
   ipv4               | 1
@@ -48,6 +49,9 @@ pub fn Answer.of_records(values: [List<u8>]) -> Answer? {
 
   Answer { bytes }
 }
+
+// The size of the reply that holds this answer.
+pub fn Answer.reply_size(self) -> Size { answer_offset + @bytes.size }
 
 fn is_label(label: [u8]) -> Bool {
   not label.is_empty() and label.all(c => c.is_letter() or c.is_digit() or c is '-' | '_')
