@@ -6,3 +6,5 @@ pub data Budgets { everywhere: Budget? = none }
 
 // Returns none if the network has no budget.
 pub fn Budgets.for_network(self, _network: Addr) -> Budget? { @everywhere }
+
+pub fn Budgets.is_any_set(self) -> Bool { @everywhere is not none }

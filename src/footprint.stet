@@ -1,5 +1,5 @@
-// Reckons the most memory that the zone and the table of counts can take. They may have half of the
-// process's memory, since the stream's slots are counted to fit in the other half.
+// Reckons the most memory that the zone, the table of counts and the ledger can take. They may have
+// half of the process's memory, since the stream's slots are counted to fit in the other half.
 //
 // It goes by sizes and never by a measurement, so the same options always get the same verdict.
 // README.md gives operators these figures, and test/memory.stet tries them on the built program.
@@ -7,6 +7,7 @@ import rate_limit { WindowLimit }
 import runtime
 import unix { Machine }
 import ./limiter { Policy, TableSize }
+import ./spending
 import ./tally
 import ./zone { Zone }
 
@@ -26,6 +27,11 @@ const bytes_per_count = 240
 // A group of answers takes 24 bytes. A count doubles its room for them as it grows, and the blocks
 // that it has outgrown may stay in use as well, since they share their pages with other counts.
 const bytes_per_group = 48
+
+// Half is a network's room for 16 groups. The rest is for its place in the ledger, just after that
+// has doubled, and for the blocks that forgotten networks leave behind.
+const bytes_per_network = 2 * 16 * bytes_per_group
+claim spending.max_groups <= 16
 
 // Returns the process's limit. If the operator has turned that off, it's all of the machine's.
 pub fn process_memory() -> Int? {
@@ -47,19 +53,28 @@ fn count_bytes(limit: WindowLimit) -> Int {
   bytes_per_count + bytes_per_group * room
 }
 
-// Whether the zone and a full table, with every count at its largest, fit in half of `memory`.
-pub spec fn fits(memory: Int, zone: Zone, policy: Policy) -> Bool {
-  table_bytes = policy.max_entries * count_bytes(policy.rule.limit)
-  2 * (program_bytes + zone_bytes(zone) + table_bytes) <= memory
+// The ledger stays empty unless some network has a budget.
+fn largest_ledger(policy: Policy) -> Int {
+  if policy.budgets.is_any_set() { policy.max_networks } else { 0 }
 }
 
-// Returns none if not even one count would fit.
-pub fn largest_table_size(memory: Int, zone: Zone, limit: WindowLimit) -> TableSize? {
-  claim every policy: Policy {
-    if policy.rule.limit == limit {
-      fits(memory, zone, policy) == (result is some(largest) and policy.max_entries <= largest)
-    }
+// Whether the zone, a full table and a full ledger, with every count and network at its largest,
+// fit in half of `memory`.
+pub spec fn fits(memory: Int, zone: Zone, policy: Policy) -> Bool {
+  table_bytes = policy.max_entries * count_bytes(policy.rule.limit)
+  ledger_bytes = largest_ledger(policy) * bytes_per_network
+  2 * (program_bytes + zone_bytes(zone) + table_bytes + ledger_bytes) <= memory
+}
+
+// Returns the largest that fits with the rest of `policy`, or none if not even one count would.
+pub fn largest_table_size(memory: Int, zone: Zone, policy: Policy) -> TableSize? {
+  claim every max_entries: TableSize {
+    fits(memory, zone, Policy { ..policy, max_entries })
+      == (result is some(largest) and max_entries <= largest)
   }
 
-  TableSize.of((memory / 2 - program_bytes - zone_bytes(zone)) / count_bytes(limit))
+  room = memory / 2 - program_bytes - zone_bytes(zone)
+  network_count = largest_ledger(policy)
+  if network_count > room / bytes_per_network { return none }  // Their bytes might overflow.
+  TableSize.of((room - network_count * bytes_per_network) / count_bytes(policy.rule.limit))
 }

@@ -1,8 +1,21 @@
+import ./budgets { Budgets }
+import ./network { Prefixes }
+import ./tally { Rule }
 import ./zone
 
 const example_zone: [u8] = embed "../example.zone"
 
 fn limit_of(n: Int) -> WindowLimit { WindowLimit { n, per: 1s, exact: 4096 } }
+
+fn default_policy(budgets: Budgets = Budgets {}) -> Policy {
+  Policy {
+    prefixes: Prefixes { ipv4: 24, ipv6: 56 },
+    rule: Rule { limit: limit_of(5), slip_ratio: 2 },
+    max_entries: 100_000,
+    budgets,
+    max_networks: 10_000,
+  }
+}
 
 test "a count takes what README.md says" {
   (limit, bytes) = each(
@@ -24,12 +37,29 @@ test "README.md's example adds up, to the byte" {
   records = zone.parse(example_zone.utf8_lossy())
   expect zone_bytes(records) == 1812
   needed = 2 * (1_048_576 + 1812 + 100_000 * 624)
-  expect largest_table_size(needed, records, limit_of(5)) == 100_000
-  expect largest_table_size(needed - 1, records, limit_of(5)) == 99_999
+  expect largest_table_size(needed, records, default_policy()) == 100_000
+  expect largest_table_size(needed - 1, records, default_policy()) == 99_999
 }
 
 test "no size will do unless there's room for one count" {
   (memory, expected) =
     each((0, none), (2 * (1_048_576 + 623), none), (2 * (1_048_576 + 624), some(1)))
-  expect largest_table_size(memory, zone.parse(""), limit_of(5)) == expected
+  expect largest_table_size(memory, zone.parse(""), default_policy()) == expected
+}
+
+test "README.md's example with a budget adds up, to the byte" {
+  records = zone.parse(example_zone.utf8_lossy())
+  policy = default_policy(Budgets { everywhere: each(0, 0x7fff_ffff) })
+  needed = 2 * (1_048_576 + 1812 + 100_000 * 624 + 10_000 * 1536)
+  expect largest_table_size(needed, records, policy) == 100_000
+  expect largest_table_size(needed - 1, records, policy) == 99_999
+}
+
+test "too many networks leave no room for a table, but only if there's a budget" {
+  max_networks = each(100_000_000, Int.max_value() / 1536, Int.max_value())
+  (memory, expected) = each((0, none), (256 << 20, some(213_412)))
+  policy = Policy { ..default_policy(), max_networks }
+  expect largest_table_size(memory, zone.parse(""), policy) == expected
+  with_budget = Policy { ..policy, budgets: Budgets { everywhere: 1 } }
+  expect largest_table_size(memory, zone.parse(""), with_budget) is none
 }

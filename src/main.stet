@@ -62,7 +62,7 @@ claim before datagrams.serve(_, _, given) inside serve_datagrams {
   last Limiter.new returned made and identical(given, made)
 }
 
-// The server listens only if the zone and a full table fit in half of the process's memory.
+// The server listens only if the zone, a full table and a full ledger fit in half of the memory.
 claim before net.listen_udp {
   last footprint.process_memory returned some(memory)
     and last zone.parse returned records
@@ -73,7 +73,7 @@ claim before net.listen_udp {
 
 claim before listener.serve { net.listen_udp called }
 
-// No other table is ever made.
+// No other table or ledger is ever made.
 claim before Limiter.new(policy, _) {
   last footprint.process_memory returned some(memory)
     and last zone.parse returned records
@@ -119,10 +119,16 @@ fn main() -> u8 {
 }
 
 fn why_table_is_too_large(memory: Int, records: Zone, policy: Policy) -> LogLine? {
-  largest = footprint.largest_table_size(memory, records, policy.rule.limit)
-    else return "no --table-size would fit, with the zone, in half of the memory"
+  half: LogLine = if policy.budgets.is_any_set() {
+    "what --budget-networks leaves of half of the memory"
+  } else {
+    "half of the memory"
+  }
+
+  largest = footprint.largest_table_size(memory, records, policy)
+    else return "no --table-size would fit, with the zone, in {half}"
   if policy.max_entries <= largest { return none }
-  "to fit in half of the memory, --table-size can be at most {largest}"
+  "to fit in {half}, --table-size can be at most {largest}"
 }
 
 fn serve_datagrams(socket: net.Socket, records: Zone, policy: Policy) {

@@ -111,6 +111,9 @@ test "an option that's out of range is refused" {
 test "the server runs with the smallest and the largest of every option" {
   options = each(
     "--limit 1 --window 1us --slip 0 --ipv4-prefix 0 --ipv6-prefix 0 --table-size 1",
+    "--window 1us --budget 3 --budget-networks 1",
+    "--window 8784h --budget 2147483647",
+    "--budget-networks {Int.max_value()}",
     "--limit 2147483647 --window 8784h --slip {Int.max_value()} --ipv4-prefix 32"
       + " --ipv6-prefix 128 --table-size 20000",
   )
@@ -128,6 +131,18 @@ test "a table that can't fit is refused before the server listens, with the size
     result = run_command("--listen 127.0.0.1:8090 --zone zone {options}")
     expect result.exit_code == 2 and result.stderr.contains(expected)
     expect Udp.listen never called and not Net.listen.calls.any(call => call.args.port == 8090)
+  })
+}
+
+test "with a budget, the networks have to fit too, and a refusal names --budget-networks" {
+  scenarios.run(main, autostart: false, files: [("zone", zone_text)], () => {
+    (options, expected) = each(
+      ("--table-size 13764238", "--table-size can be at most 13739623"),
+      ("--budget-networks {Int.max_value()}", "no --table-size would fit"),
+    )
+    result = run_command("--listen 127.0.0.1:8090 --zone zone --budget 0 {options}")
+    expect result.exit_code == 2 and result.stderr.contains(expected)
+    expect result.stderr.contains("--budget-networks") and Udp.listen never called
   })
 }
 

@@ -74,7 +74,7 @@ pub fn flood_zone() -> Text {
 // side by side, and it waits for its answers, so the system loses none of its queries.
 pub fn flood(port: net.Port, pair_count: Int, times: Int) {
   for network in 0..pair_count.ceil_div(flood_name_count) {
-    client = Client(net.any_host("127.{1 + network / 256}.{network % 256}.1"), port)
+    client = client_in_network(network, port)
     names = List.filled_by(min(pair_count - network * flood_name_count, flood_name_count), n => n)
     for _ in 0..times {
       for batch in names.chunks(50) {
@@ -85,6 +85,40 @@ pub fn flood(port: net.Port, pair_count: Int, times: Int) {
       }
     }
   }
+}
+
+// The names in `budget_zone`, with their texts. Each of n00 to n99 has an excess of 100, mid has 50
+// and big has 1000.
+pub fn budget_texts() -> List<(Text, Text)> {
+  numbered = List.filled_by(100, n => ("n{n.zero_pad(2)}", n.zero_pad(101)))
+  numbered + [("mid", "m".repeat(51)), ("big", "b".repeat(1001))]
+}
+
+pub fn budget_zone() -> Text {
+  lines = budget_texts().map(((name, text)) => "{name} text {text}\n")
+  lines.join("") + "www.example ipv4 192.0.2.1\n"
+}
+
+// Asks once for each name, and returns how many were answered in full. The slip ratio has to be 1.
+pub fn Client.count_full_answers(self, texts: [(Text, Text)]) -> Int {
+  var count = 0
+  for batch in texts.chunks(50) {
+    for (name, _) in batch { @send(query(name)) }
+    for (_, text) in batch {
+      reply = @receive()
+      if reply == text_reply(text) {
+        count += 1
+      } else {
+        check(reply == truncated_reply, "it slips")
+      }
+    }
+  }
+
+  count
+}
+
+pub fn client_in_network(network: Int, port: net.Port) -> Client {
+  Client(net.any_host("127.{1 + network / 256}.{network % 256}.1"), port)
 }
 
 pub fn free_port() -> net.Port { settings.port("PORT") else panic("PORT isn't set") }

@@ -1,6 +1,6 @@
 // Gives the built server little memory, and floods the largest table that it accepts until that's
 // full. Then every client that it lets in uses all that it can. None of them may be cut off for
-// what the zone, the table or the others use.
+// what the zone, the table, the ledger or the others use.
 import net
 import tasks
 import ./harness { check, framed, query, text_reply }
@@ -42,23 +42,60 @@ fn check_late_reader(client: net.Conn, size: Int) {
   check(unread == 0, "a client gets only its answers")
 }
 
+fn check_streams(port: net.Port) {
+  clients = admitted_clients(port)
+  check(clients.size >= 10, "the first clients are let in")
+  tasks.each_index(clients.size, index => {
+    check_late_reader(clients[index], text_sizes[index % text_sizes.size])
+  })
+}
+
+fn large_texts() -> Text {
+  text_sizes.map(size => "n{size} text {text_of(size)}\n").join("")
+}
+
 fn lines(count: Int, line: fn(Int) -> Text) -> Text { List.filled_by(count, line).join("\n") }
 
 // `padding` is more of the zone, which nobody asks for.
 fn check_full_server(port: net.Port, limit: Int, padding: Str) {
   Log.line("trying a limit of {limit}, and {padding.size} more bytes of zone")
-  texts = text_sizes.map(size => "n{size} text {text_of(size)}\n").join("")
-  zone = texts + harness.flood_zone() + padding
+  zone = large_texts() + harness.flood_zone() + padding
   var options: List<Text> = ["--listen=127.0.0.1:{port}", "--limit={limit}", "--window=1h"]
   table_size = harness.offered_size(zone, options, "16M")
   options.push("--table-size={table_size}")
   harness.with_server(zone, options, variables: harness.memory_limit("16M"), () => {
     harness.flood(port, pair_count: table_size + 1, times: limit)
-    clients = admitted_clients(port)
-    check(clients.size >= 10, "the first clients are let in")
-    tasks.each_index(clients.size, index => {
-      check_late_reader(clients[index], text_sizes[index % text_sizes.size])
-    })
+    check_streams(port)
+  })
+}
+
+// The ledger has nearly all of the room. Each network spends in every tenth of a window, so that it
+// has all the groups that it can, and then others take its place.
+fn check_full_ledger(port: net.Port) {
+  Log.line("trying a full ledger")
+  network_count = 4097
+  zone = large_texts() + harness.flood_zone()
+  var options: List<Text> = [
+    "--listen=127.0.0.1:{port}",
+    "--window=3s",
+    "--budget=2147483647",
+    "--budget-networks={network_count}",
+  ]
+  options.push("--table-size={harness.offered_size(zone, options, "16M")}")
+  harness.with_server(zone, options, variables: harness.memory_limit("16M"), () => {
+    for first in [0, network_count] {
+      for round in 0..12 {
+        next_round = Clock.monotonic() + 310ms
+        for network in first..first + network_count {
+          reply = harness.client_in_network(network, port).ask("n{round}")
+          check(reply == text_reply("{round}"), "the flood is answered")
+        }
+
+        _ = tasks.sleep(next_round - Clock.monotonic())
+      }
+    }
+
+    check_streams(port)
   })
 }
 
@@ -70,4 +107,5 @@ fn main() {
   check_full_server(port, 9, lines(4097, n => "{"n".repeat(250)}{n} ipv4 192.0.2.1"))
   check_full_server(port, 257, lines(900, n => "large{n} text {text_of(2050)}"))
   check_full_server(port, 1025, lines(2_000_000, _ => "# a comment"))
+  check_full_ledger(port)
 }

@@ -4,6 +4,7 @@ import net
 import ./harness { ask_over_tcp, check, flood_zone, memory_limit, offered_size, text_reply }
 
 const example_zone: [u8] = embed "../example.zone"
+const no_records_reply: List<u8> = ['R', 0, 0, 0, 7, 2]
 
 fn check_default_table(port: net.Port) {
   listen = "--listen=127.0.0.1:{port}"
@@ -46,10 +47,41 @@ fn check_no_limit(port: net.Port) {
   check_example_starts(port, options[..1], "0")
 }
 
+fn check_example_with_budget(port: net.Port) {
+  listen = "--listen=127.0.0.1:{port}"
+  check_example_starts(port, [listen, "--budget=2147483647"], "256M")
+  options: List<Text> = [listen, "--budget=1000", "--budget-networks=100000000"]
+  said = harness.refusal(example_zone.utf8_lossy(), options, memory_limit("256M"))
+  check(said.contains("--budget-networks"), "the networks are blamed")
+}
+
+fn check_full_ledger(port: net.Port) {
+  zone = harness.budget_zone()
+  texts = harness.budget_texts()
+  var options: List<Text> = ["--listen=127.0.0.1:{port}", "--window=1m", "--slip=1"]
+  size_with_no_budget = offered_size(zone, options, "32M")
+  options.extend(["--budget=1000", "--budget-networks=1000"])
+  size = offered_size(zone, options, "32M")
+  check(size < size_with_no_budget, "the networks leave less room for the table")
+
+  options.push("--table-size={size}")
+  harness.with_server(zone, options, variables: memory_limit("32M"), () => {
+    for network in 0..2000 {
+      client = harness.client_in_network(network, port)
+      check(client.count_full_answers(texts) == 10, "each network gets its budget's worth")
+      check(client.ask("www.example") == no_records_reply, "it gets an answer with no excess")
+    }
+
+    ask_over_tcp(port, "big", text_reply("b".repeat(1001)))
+  })
+}
+
 fn main() {
   port = harness.free_port()
   check_default_table(port)
   check_example_zone(port)
   check_large_zone(port)
   check_no_limit(port)
+  check_example_with_budget(port)
+  check_full_ledger(port)
 }
