@@ -7,7 +7,7 @@ const example_zone: [u8] = embed "../example.zone"
 
 fn limit_of(n: Int) -> WindowLimit { WindowLimit { n, per: 1s, exact: 4096 } }
 
-fn default_policy(budgets: Budgets = Budgets {}) -> Policy {
+fn default_policy(budgets: Budgets = Budgets()) -> Policy {
   Policy {
     prefixes: Prefixes { ipv4: 24, ipv6: 56 },
     rule: Rule { limit: limit_of(5), slip_ratio: 2 },
@@ -49,7 +49,7 @@ test "no size will do unless there's room for one count" {
 
 test "README.md's example with a budget adds up, to the byte" {
   records = zone.parse(example_zone.utf8_lossy())
-  policy = default_policy(Budgets { everywhere: each(0, 0x7fff_ffff) })
+  policy = default_policy(Budgets(each(0, 0x7fff_ffff)))
   needed = 2 * (1_048_576 + 1812 + 100_000 * 624 + 10_000 * 1536)
   expect largest_table_size(needed, records, policy) == 100_000
   expect largest_table_size(needed - 1, records, policy) == 99_999
@@ -60,6 +60,6 @@ test "too many networks leave no room for a table, but only if there's a budget"
   (memory, expected) = each((0, none), (256 << 20, some(213_412)))
   policy = Policy { ..default_policy(), max_networks }
   expect largest_table_size(memory, zone.parse(""), policy) == expected
-  with_budget = Policy { ..policy, budgets: Budgets { everywhere: 1 } }
+  with_budget = Policy { ..policy, budgets: Budgets(1) }
   expect largest_table_size(memory, zone.parse(""), with_budget) is none
 }

@@ -8,9 +8,7 @@ fn Ledger.ask(edit self, network: u32, excess: Int = 100) -> Bool {
   has_room
 }
 
-fn new_ledger(max_networks: NetworkCount) -> Ledger {
-  Ledger(Budgets { everywhere: 100 }, 1m, max_networks)
-}
+fn new_ledger(max_networks: NetworkCount) -> Ledger { Ledger(Budgets(100), 1m, max_networks) }
 
 test "a flood that's refused keeps its spending while other networks come and go" {
   var ledger = new_ledger(2)
@@ -30,7 +28,7 @@ test "spending is forgotten only after a whole ledger's worth of others, whateve
 }
 
 test "a network with no budget always has room, and isn't remembered" {
-  var ledger = Ledger(Budgets {}, 1m, 10)
+  var ledger = Ledger(Budgets(), 1m, 10)
   for _ in 0..3 { expect ledger.ask(0, 4000) }
   expect ledger.networks.size() == 0
 }

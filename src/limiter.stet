@@ -42,7 +42,9 @@ pub type Limiter { policy: Policy, secret: [u8; 16], tallies: Lru<u64, Tally>, l
 
 // `secret` has to be unpredictable, or a forger could make two tallies share a key.
 pub fn Limiter.new(policy: Policy, secret: [u8; 16]) -> Limiter {
-  claim result.policy == policy and result.secret == secret and result.tallies.entries.is_empty()
+  claim identical(result.policy, policy)
+    and result.secret == secret
+    and result.tallies.entries.is_empty()
 
   Limiter {
     policy,
@@ -72,7 +74,7 @@ pub spec fn Limiter.follows(
   key = before.key_for(client, answer)
   earlier = lru.value_of(before.tallies, key) else Tally.new()
   in_full = Exchange { query_size, reply_size: answer.reply_size() }
-  @policy == before.policy
+  identical(@policy, before.policy)
     and @secret == before.secret
     and recent.leaves_others_alone(@tallies, before.tallies, key)
     and lru.value_of(@tallies, key) is some(later)

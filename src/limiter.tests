@@ -14,7 +14,7 @@ fn answer_with(value: [u8]) -> Answer {
 fn new_limiter(limit: Int, max_entries: TableSize = 100, slip_ratio: SlipRatio = 0) -> Limiter {
   prefixes = Prefixes { ipv4: 24, ipv6: 56 }
   rule = Rule { limit: WindowLimit { n: limit, per: 1s }, slip_ratio }
-  Limiter(Policy { prefixes, rule, max_entries, budgets: Budgets {}, max_networks: 1 }, [7; 16])
+  Limiter(Policy { prefixes, rule, max_entries, budgets: Budgets(), max_networks: 1 }, [7; 16])
 }
 
 fn Limiter.ask(edit self, client: Str, after: Duration = 0s) -> Verdict {

@@ -4,7 +4,7 @@ import net
 import rate_limit { WindowLimit }
 import tasks
 import server/listener
-import ./budgets { Budgets }
+import ./budgets { Budgets, RangeBudget }
 import ./datagrams
 import ./footprint
 import ./ledger { NetworkCount }
@@ -35,7 +35,19 @@ data LimitOptions is cli.Cli {
   ipv6_prefix: Ipv6Prefix = 56,  // how many leading bits make an IPv6 network
   table_size: TableSize = 100_000,  // the most entries that the table of counts holds
   budget: Budget?,  // the most bytes that a network's answers exceed its queries by, in one window
+  budget_for: List<RangeBudget>,  // RANGE=BYTES or RANGE=none, for each network in that range
   budget_networks: NetworkCount = 10_000,  // the most networks whose spending is remembered
+}
+  where has_no_repeats(budget_for), "--budget-for has a range that's given twice",
+    splits_no_network(budget_for, Prefixes { ipv4: ipv4_prefix, ipv6: ipv6_prefix }),
+    "--budget-for has a range that's longer than its family's prefix"
+
+fn has_no_repeats(chosen: [RangeBudget]) -> Bool {
+  Set.of(chosen.map(each => each.range)).size == chosen.size
+}
+
+fn splits_no_network(chosen: [RangeBudget], prefixes: Prefixes) -> Bool {
+  chosen.all(each => each.range.prefix_length <= prefixes.length_for(each.range.first))
 }
 
 fn LimitOptions.policy(self) -> Policy {
@@ -46,7 +58,7 @@ fn LimitOptions.policy(self) -> Policy {
       slip_ratio: @slip,
     },
     max_entries: @table_size,
-    budgets: Budgets { everywhere: @budget },
+    budgets: Budgets(@budget, @budget_for),
     max_networks: @budget_networks,
   }
 }

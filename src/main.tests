@@ -74,12 +74,12 @@ test "a bad zone file stops the server from starting, and its line is named" {
 
 test "each option reaches the policy" {
   words = "--limit 100 --window 3s --slip 4 --ipv4-prefix 5 --ipv6-prefix 6 --table-size 7"
-    + " --budget 8 --budget-networks 9"
+    + " --budget 8 --budget-networks 9 --budget-for ::/0=10"
   expect cli.parse<LimitOptions>("resolver", words.words().list()).policy() == Policy {
     prefixes: Prefixes { ipv4: 5, ipv6: 6 },
     rule: Rule { limit: WindowLimit { n: 100, per: 3s, exact: 4096 }, slip_ratio: 4 },
     max_entries: 7,
-    budgets: Budgets { everywhere: 8 },
+    budgets: Budgets(8, [RangeBudget.read("::/0=10") else panic("it's valid")]),
     max_networks: 9,
   }
 }
@@ -89,7 +89,7 @@ test "the defaults are those in README.md" {
     prefixes: Prefixes { ipv4: 24, ipv6: 56 },
     rule: Rule { limit: WindowLimit { n: 5, per: 1s, exact: 4096 }, slip_ratio: 2 },
     max_entries: 100_000,
-    budgets: Budgets {},
+    budgets: Budgets(),
     max_networks: 10_000,
   }
 }
@@ -113,7 +113,7 @@ test "the server runs with the smallest and the largest of every option" {
     "--limit 1 --window 1us --slip 0 --ipv4-prefix 0 --ipv6-prefix 0 --table-size 1",
     "--window 1us --budget 3 --budget-networks 1",
     "--window 8784h --budget 2147483647",
-    "--budget-networks {Int.max_value()}",
+    "--budget-networks {Int.max_value()} --budget-for 0.0.0.0/0=none",
     "--limit 2147483647 --window 8784h --slip {Int.max_value()} --ipv4-prefix 32"
       + " --ipv6-prefix 128 --table-size 20000",
   )
@@ -140,7 +140,8 @@ test "with a budget, the networks have to fit too, and a refusal names --budget-
       ("--table-size 13764238", "--table-size can be at most 13739623"),
       ("--budget-networks {Int.max_value()}", "no --table-size would fit"),
     )
-    result = run_command("--listen 127.0.0.1:8090 --zone zone --budget 0 {options}")
+    budget = each("--budget 0", "--budget-for ::/0=0")
+    result = run_command("--listen 127.0.0.1:8090 --zone zone {budget} {options}")
     expect result.exit_code == 2 and result.stderr.contains(expected)
     expect result.stderr.contains("--budget-networks") and Udp.listen never called
   })
@@ -433,4 +434,66 @@ test "clients that ask at once share one budget" {
     expect names.count(name => replies.has(text_reply(name))) == 2
     expect replies.count(reply => reply == truncated_reply) == 4
   })
+}
+
+test "each network in a range has its own budget, by the longest range" {
+  ranges = each(
+    "--budget-for 127.8.0.0/16=300 --budget-for 127.8.7.0/24=none",
+    "--budget-for 127.8.7.0/24=none --budget-for 127.8.0.0/16=300",
+  )
+  (budget, elsewhere) = each(("--budget 100", "FTTTTTTTTT"), ("", "FFFFFFFFFF"))
+  mapping = each("", "::ffff:")
+  with_budget_server("{budget} {ranges}", () => {
+    names = numbered_names(10).join(" ")
+    expect marks(names, "{mapping}127.1.0.1") == elsewhere
+    expect marks(names, "{mapping}127.8.1.1") == "FFFTTTTTTT"
+    expect marks(names, "{mapping}127.8.2.1") == "FFFTTTTTTT"
+    expect marks(names, "{mapping}127.8.7.1") == "FFFFFFFFFF"
+    expect marks("n50 ".repeat(6), "{mapping}127.8.7.1") == "FFFFFT"
+  })
+}
+
+test "an IPv6 range holds IPv6 networks, and no IPv4 client" {
+  with_budget_server("--budget-for ::/0=100 --budget-for 2001:db8::/48=200", () => {
+    expect marks("n00", "2001:db8::1") + marks("n01 n02", "2001:db8:0:ff::1") == "FFT"
+    expect marks("n00 n01 n02", "2001:db8:0:100::1") == "FFT"
+    expect marks("n00 n01 n02", "2001:db9::1") == "FTT"
+    expect marks("n00 n01 n02", "::ffff:127.1.0.1") == "FFF"
+  })
+}
+
+test "a network with no budget doesn't push another's spending out" {
+  with_budget_server("--budget 100 --budget-for 127.8.0.0/16=none --budget-networks 1", () => {
+    expect marks("n00") + marks("n00", "127.8.0.1") + marks("n01") == "FFT"
+  })
+}
+
+test "a range that's malformed, repeated or longer than its prefix is refused" {
+  scenarios.run(main, autostart: false, files: [("zone", zone_text)], () => {
+    for (values, reason) in [
+      ("127.8.0.0/16", "RANGE=BYTES"),
+      ("127.8.7.1/24=1", "no bit set past"),
+      ("127.8.7.0/25=1", "longer than"),
+      ("2001:db8::/64=1", "longer than"),
+      ("2001:db8::/57=none", "longer than"),
+      ("127.8.7.1=1", "longer than"),
+      ("127.8.0.0/16=1 127.8.0.0/16=1", "given twice"),
+      ("2001:db8::/48=1 ::/0=1 2001:DB8:0::/48=none", "given twice"),
+    ] {
+      options = values.words().map(value => "--budget-for {value}").join(" ")
+      result = run_command("--listen 127.0.0.1:8090 --zone zone {options}")
+      expect result.exit_code == 2 and Udp.listen never called
+      expect result.stderr.contains("--budget-for") and result.stderr.contains(reason)
+    }
+  })
+}
+
+test "a range may be as long as its family's prefix, or hold the whole family" {
+  options = each(
+    "--budget-for 127.8.7.0/25=1 --ipv4-prefix 25",
+    "--budget-for 127.8.7.1=1 --ipv4-prefix 32",
+    "--budget-for 2001:db8::/56=1",
+    "--budget-for 2001:db8::/48=1 --budget-for 0.0.0.0/0=none",
+  )
+  with_budget_server(options, () => expect marks("n00") == "F")
 }

@@ -28,6 +28,25 @@ fn check_ipv4_clients(port: net.Port) {
   })
 }
 
+fn check_ipv4_ranges(port: net.Port) {
+  options: List<Text> = [
+    "--listen=[::ffff:127.0.0.1]:{port}",
+    "--window=1m",
+    "--slip=1",
+    "--budget=100",
+    "--budget-for=127.8.0.0/16=300",
+    "--budget-for=127.8.7.0/24=none",
+  ]
+  harness.with_server(harness.budget_zone(), options, () => {
+    texts = harness.budget_texts()
+    counts = ["127.1.0.1", "127.8.1.1", "127.8.2.1", "127.8.7.1"].map(address => {
+      Client(net.any_host(address), port).count_full_answers(texts[..10])
+    })
+
+    check(counts == [1, 3, 3, 10], "each IPv4 client has its range's budget")
+  })
+}
+
 fn main() {
   if Udp.listen("::1", 0) is not :ok(_) {
     io.save(settings.path("SKIP_FILE") else panic("SKIP_FILE isn't set"), "there's no IPv6")
@@ -37,4 +56,5 @@ fn main() {
   port = harness.free_port()
   check_ipv6_clients(port)
   check_ipv4_clients(port)
+  check_ipv4_ranges(port)
 }
