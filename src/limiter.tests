@@ -1,5 +1,6 @@
 import random
 import rate_limit { WindowLimit }
+import ./budgets { RangeBudget }
 import ./tally { SlipRatio }
 
 const start = MonotonicTime.distant_past() + 1h
@@ -115,27 +116,46 @@ type Step = ask(client: Client, is_known_name: Bool, times: Small) | pause(Quart
 
 type ModelEntry { key: (Text, Text), sent_at: List<Int> = [], refused: Int = 0 }
 
-// `entries` has the least recently asked for first. Time is in quarters of a window.
+type ModelNetwork { name: Text, spent: List<(Int, Int)> = [] }
+
+// `entries` and `networks` have the least recently asked for first. Time is in quarters of a
+// window, which are too far apart for the budget's extra time to show.
 type Model {
   limit: Int,
   max_entries: Int,
   slip_ratio: Int,
   now: Int = 0,
   entries: List<ModelEntry> = [],
+  max_networks: Int = 1,
+  networks: List<ModelNetwork> = [],
 }
 
-fn Model.judge(edit self, key: (Text, Text)) -> Verdict {
+fn Model.judge(edit self, key: (Text, Text), has_room: Bool = true) -> Verdict {
   var entry = match @entries.find_where(each => each.key == key) {
     some(index) => @entries.remove(index)
     none => ModelEntry { key }
   }
 
-  is_sent = entry.sent_at.count(time => @now - time < 4) < @limit
+  is_sent = has_room and entry.sent_at.count(time => @now - time < 4) < @limit
   if is_sent { entry.sent_at.push(@now) } else { entry.refused += 1 }
   is_multiple = List.filled_by(entry.refused, i => (i + 1) * @slip_ratio).has(entry.refused)
   @entries.push(entry)
   if @entries.size > @max_entries { _ = @entries.remove(0) }
   if is_sent { :send } else if is_multiple { :slip } else { :drop }
+}
+
+fn Model.judge_with_budget(edit self, key: (Text, Text), excess: Int, budget: Int) -> Verdict {
+  var network = match @networks.find_where(each => each.name == key.0) {
+    some(index) => @networks.remove(index)
+    none => ModelNetwork { name: key.0 }
+  }
+
+  spent = network.spent.sum(((time, bytes)) => if @now - time < 4 { bytes } else { 0 })
+  verdict = @judge(key, has_room: spent + excess <= budget)
+  if verdict is :send { network.spent.push((@now, excess)) }
+  @networks.push(network)
+  if @networks.size > @max_networks { _ = @networks.remove(0) }
+  verdict
 }
 
 test "the limiter agrees with a plain model" (
@@ -182,5 +202,51 @@ test "the limiter agrees with the model over a long run that keeps the table ful
       limiter.judge(address(client), query_size, answer_with(value), start + 250ms * model.now)
     expect verdict == model.judge(("{network}", value))
     expect limiter.tallies.size() == model.entries.size
+  }
+}
+
+type SmallBudget = Int where 0 <= it <= 40
+type SmallTable = Int where 1 <= it <= 30
+
+// Networks a and b are in an IPv4 range, and b is in a longer one too. c and d are in none.
+test "with budgets, the limiter agrees with the model over a long run" (
+  limit: Small,
+  max_entries: SmallTable,
+  slip_ratio: SmallRatio,
+  max_networks: Small,
+  a_budget: SmallBudget?,
+  b_budget: SmallBudget?,
+  elsewhere: SmallBudget?,
+  seed: u64,
+) {
+  chosen = [("192.0.0.0/16", a_budget), ("192.0.3.0/24", b_budget)].map(((range, budget)) => {
+    RangeBudget { range: addr.parse_net(range) else panic("a test's range is valid"), budget }
+  })
+
+  policy = new_limiter(limit, max_entries, slip_ratio).policy
+  var limiter =
+    Limiter(Policy { ..policy, budgets: Budgets(elsewhere, chosen), max_networks }, [7; 16])
+  var model = Model { limit, max_entries, slip_ratio, max_networks }
+  var rng = random.new(seed)
+  for _ in 0..500 {
+    if rng.below(10) == 0 { model.now += 1 }
+    client = Client.all[rng.below(1 + rng.below(Client.all.size))]
+    (asked_size, value) = (7 + rng.below(8), "v".repeat(1 + 3 * rng.below(5)))
+    budget = if client.network == "a" {
+      a_budget
+    } else if client.network == "b" {
+      b_budget
+    } else {
+      elsewhere
+    }
+
+    expected = match budget {
+      some(bytes) =>
+        model.judge_with_budget((client.network, value), max(8 + value.size - asked_size, 0), bytes)
+      none => model.judge((client.network, value))
+    }
+
+    now = start + 250ms * model.now
+    expect limiter.judge(address(client.address), asked_size, answer_with(value), now) == expected
   }
 }
