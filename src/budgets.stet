@@ -51,6 +51,12 @@ fn Budgets.longest_range(self, network: Addr) -> Net? {
 
   var longest: Net? = none
   for length in @lengths {
+    invariant every range, _ in @ranges {
+      if is_in(network, range) and not _rest.has(range.prefix_length) {
+        longest is some(found) and found.prefix_length >= range.prefix_length
+      }
+    }
+
     range = Net.new(network, length) else continue  // It's too long for IPv4.
     if @ranges.has(range) and length > (longest?.prefix_length else -1) { longest = range }
   }
@@ -60,6 +66,12 @@ fn Budgets.longest_range(self, network: Addr) -> Net? {
 
 // Returns none if the network has no budget.
 pub fn Budgets.for_network(self, network: Addr) -> Budget? {
+  claim result == match @longest_range(network) {
+    some(range) => @ranges[range]
+    none => @elsewhere
+  }
+
+  // No network has a budget unless memory is set aside for it.
   claim if result is not none { @is_any_set() }
 
   if @longest_range(network) is some(range) { @ranges[range] } else { @elsewhere }
