@@ -118,7 +118,6 @@ pub fn Spending.record(edit self, exchange: Exchange, now: MonotonicTime) {
   }
 
   spec span = @limit.per.micros() + rate_limit.merge_interval(@limit)
-  prove span <= longest_memory(@limit.per)
   proof rate_limit.take_merges_only_nearby(before, @window, @limit, now, excess, span, 0)
   prove every time: Int {
     @window.taken_in_recent_groups(span, time)
@@ -149,11 +148,6 @@ proof fn room_now_is_room_in_every_period(
   require excess_within(history, limit.per.micros(), latest.at) + latest.exchange.excess()
     <= limit.n
   claim excess_in_period(history + [latest], limit.per, end) <= limit.n
-
-  prove if latest.at <= end {
-    excess_in_period(history, limit.per, end)
-      <= excess_within(history, limit.per.micros(), latest.at)
-  }
 }
 
 // In any one window, a network is never sent more bytes than its queries held plus its budget.
