@@ -49,7 +49,10 @@ None.
 - Every UDP query from a network that has a budget makes it the most recent, even if it's refused or
   has no excess. So it can push out another's spending without spending anything itself. A network
   with no budget, a datagram that isn't a query and a query over TCP never do.
-- A budget of 0 is a budget, and `none` isn't. So ranges that are all `none` need no more memory.
+- A budget of 0 is a budget, and `none` isn't. So if every range is `none` and there's no
+  `--budget`, no memory is set aside for networks.
+- Each range after the first 100 counts toward the memory that has to fit, even if it's `none`,
+  since thousands of them could otherwise take what rule 8 keeps for streams.
 - A range holds only addresses of its own family, and an IPv4 client of an IPv6 socket is IPv4. So
   neither `::/0` nor `::ffff:192.0.2.0/120` holds any IPv4 client.
 - A range is given twice even if it's spelled another way, or has another budget. An address with no

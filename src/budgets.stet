@@ -80,3 +80,5 @@ pub fn Budgets.for_network(self, network: Addr) -> Budget? {
 pub fn Budgets.is_any_set(self) -> Bool {
   @elsewhere is not none or @ranges.any((_, budget) => budget is not none)
 }
+
+pub fn Budgets.range_count(self) -> Size { @ranges.size }

@@ -33,6 +33,11 @@ const bytes_per_group = 48
 const bytes_per_network = 2 * 16 * bytes_per_group
 claim spending.max_groups <= 16
 
+// A range is read from the command line, and kept in the policy's copies. `program_bytes` covers
+// the first few.
+const bytes_per_range = 1024
+const ranges_in_program = 100
+
 // Returns the process's limit. If the operator has turned that off, it's all of the machine's.
 pub fn process_memory() -> Int? {
   if runtime.read(:memory_limit) is some(limit) { return limit }
@@ -53,6 +58,10 @@ fn count_bytes(limit: WindowLimit) -> Int {
   bytes_per_count + bytes_per_group * room
 }
 
+fn range_bytes(policy: Policy) -> Int {
+  bytes_per_range * max(policy.budgets.range_count() - ranges_in_program, 0)
+}
+
 // The ledger stays empty unless some network has a budget.
 fn largest_ledger(policy: Policy) -> Int {
   if policy.budgets.is_any_set() { policy.max_networks } else { 0 }
@@ -63,7 +72,8 @@ fn largest_ledger(policy: Policy) -> Int {
 pub spec fn fits(memory: Int, zone: Zone, policy: Policy) -> Bool {
   table_bytes = policy.max_entries * count_bytes(policy.rule.limit)
   ledger_bytes = largest_ledger(policy) * bytes_per_network
-  2 * (program_bytes + zone_bytes(zone) + table_bytes + ledger_bytes) <= memory
+  2 * (program_bytes + range_bytes(policy) + zone_bytes(zone) + table_bytes + ledger_bytes)
+    <= memory
 }
 
 // Returns the largest that fits with the rest of `policy`, or none if not even one count would.
@@ -73,7 +83,7 @@ pub fn largest_table_size(memory: Int, zone: Zone, policy: Policy) -> TableSize?
       == (result is some(largest) and max_entries <= largest)
   }
 
-  room = memory / 2 - program_bytes - zone_bytes(zone)
+  room = memory / 2 - program_bytes - range_bytes(policy) - zone_bytes(zone)
   network_count = largest_ledger(policy)
   if network_count > room / bytes_per_network { return none }  // Their bytes might overflow.
   TableSize.of((room - network_count * bytes_per_network) / count_bytes(policy.rule.limit))

@@ -1,4 +1,5 @@
-import ./budgets { Budgets }
+import addr
+import ./budgets { Budgets, RangeBudget }
 import ./network { Prefixes }
 import ./tally { Rule }
 import ./zone
@@ -62,4 +63,19 @@ test "too many networks leave no room for a table, but only if there's a budget"
   expect largest_table_size(memory, zone.parse(""), policy) == expected
   with_budget = Policy { ..policy, budgets: Budgets(1) }
   expect largest_table_size(memory, zone.parse(""), with_budget) is none
+}
+
+test "each range after the first 100 takes 1024 bytes" {
+  (count, bytes) = each((1, 0), (100, 0), (101, 1024), (1100, 1_024_000))
+  chosen = List.filled_by(count, n => {
+    RangeBudget {
+      range: addr.Net.new(:v4(u32(n << 8)), 24) else panic("it fits IPv4"),
+      budget: none,
+    }
+  })
+
+  policy = default_policy(Budgets(none, chosen))
+  needed = 2 * (1_048_576 + 624 + bytes)
+  expect largest_table_size(needed, zone.parse(""), policy) == 1
+  expect largest_table_size(needed - 1, zone.parse(""), policy) is none
 }

@@ -56,11 +56,15 @@ fn large_texts() -> Text {
 
 fn lines(count: Int, line: fn(Int) -> Text) -> Text { List.filled_by(count, line).join("\n") }
 
-// `padding` is more of the zone, which nobody asks for.
-fn check_full_server(port: net.Port, limit: Int, padding: Str) {
-  Log.line("trying a limit of {limit}, and {padding.size} more bytes of zone")
+// `padding` is more of the zone, which nobody asks for. No client is in any of the ranges.
+fn check_full_server(port: net.Port, limit: Int, padding: Str, range_count: Int = 0) {
+  Log.line("trying a limit of {limit}, {padding.size} more bytes of zone and {range_count} ranges")
   zone = large_texts() + harness.flood_zone() + padding
   var options: List<Text> = ["--listen=127.0.0.1:{port}", "--limit={limit}", "--window=1h"]
+  for n in 0..range_count {
+    options.push("--budget-for=10.{n / 256}.{n % 256}.0/24=none")
+  }
+
   table_size = harness.offered_size(zone, options, "16M")
   options.push("--table-size={table_size}")
   harness.with_server(zone, options, variables: harness.memory_limit("16M"), () => {
@@ -107,5 +111,6 @@ fn main() {
   check_full_server(port, 9, lines(4097, n => "{"n".repeat(250)}{n} ipv4 192.0.2.1"))
   check_full_server(port, 257, lines(900, n => "large{n} text {text_of(2050)}"))
   check_full_server(port, 1025, lines(2_000_000, _ => "# a comment"))
+  check_full_server(port, 5, "", range_count: 4097)
   check_full_ledger(port)
 }
