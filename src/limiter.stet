@@ -81,7 +81,7 @@ pub spec fn Limiter.follows(
     and if before.ledger.has_room(@policy.prefixes.network_of(client), in_full, now) {
       later.follows(earlier, @policy.rule, now, verdict)
     } else {
-      later.follows_refusal(earlier, @policy.rule, verdict)
+      later.follows_refusal(earlier, @policy.rule, verdict) and later.latest() == earlier.latest()
     }
 }
 

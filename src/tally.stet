@@ -17,7 +17,7 @@ pub type Tally {
 }
 
 // The latest time that the tally has been given. It stands in for a time that runs backward.
-spec fn Tally.latest(self) -> Int { @window.last_seen_micros() }
+pub spec fn Tally.latest(self) -> Int { @window.last_seen_micros() }
 
 // How many full answers are less than `span` old at `time`.
 spec fn count_within(sent_at: [Int], span: Int, time: Int) -> Int {
