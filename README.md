@@ -3,7 +3,8 @@
 A name server for a small lookup protocol, which is hard to use for reflecting floods. It answers
 from a zone file, and counts the identical answers that it sends to each client network over UDP.
 Over the limit it drops them, except that every nth gets a short truncated reply. That tells a real
-client to ask again over TCP, which has no such limit.
+client to ask again over TCP, which has no such limit. Each network can also be given a budget of
+bytes, which holds whatever names are asked.
 
 ## Running it
 
@@ -20,8 +21,11 @@ client to ask again over TCP, which has no such limit.
 | `--ipv4-prefix N` | 24 | How many leading bits make an IPv4 network. |
 | `--ipv6-prefix N` | 56 | How many leading bits make an IPv6 network. |
 | `--table-size N` | 100000 | The most counts to keep. Set it above the number that are in use in one window. |
+| `--budget BYTES` | no budget | The most excess that a network is sent in any one window, from 0 to 2147483647. |
+| `--budget-for RANGE=BYTES` | no ranges | The budget of each network in a range, or `none`. It may be repeated. |
+| `--budget-networks N` | 10000 | The most networks whose spending is remembered. |
 
-SIGTERM stops the server. It exits with 2 for a bad option or zone file, or a table that doesn't fit
+SIGTERM stops the server. It exits with 2 for a bad option or zone file, or if its tables don't fit
 in memory, and with 1 if it can't listen, can't tell how much memory it has, or its UDP socket
 fails.
 
@@ -40,10 +44,39 @@ Two are answered, one is dropped, one is truncated, and the stream gets the whol
     reply: 52 00 00 00 07 03
     reply: 00 12 52 00 00 00 07 00 00 04 c0 00 02 01 00 04 c0 00 02 02
 
+## Choosing a budget
+The limit doesn't stop a forger who goes round the zone's names, but a budget does. A reply's
+*excess* is how many bytes larger it is than its query, if any. An answer is sent in full over UDP
+only if its limit has room, and its excess fits in what's left of the network's budget. Otherwise
+it's refused, and slips as usual. So in any one window, a victim is sent no more than the forger
+sent, plus the budget. Those are the messages' bytes, without their UDP and IP headers. Truncated
+replies, answers with no excess and answers over TCP cost nothing.
+
+- **Start from your busiest real network.** Multiply its queries in one window by their usual
+  excess, and add a tenth, since an excess may count for a tenth of a window, plus 1 ms, too long.
+  Then leave room for bursts. 100 queries a second with an excess of 100 need at least
+  `--budget 11100` with the default window.
+- **Check what a victim could bear.** `--budget 20000` lets a forger gain 20 KB a second against
+  each network. A longer window with a larger budget allows the same rate, in larger bursts.
+- **Keep it above your largest excess,** which is at most 4089. An answer whose excess is over the
+  budget is only ever sent over TCP.
+- **Keep `--slip` above 0.** A forger can use up a network's budget, and a truncated reply is what
+  sends its real clients to TCP. Each answer has its own refused count, so with `--slip 2` a client
+  may have to ask more than once to get one. With `--slip 1` it never does.
+- **Give large resolvers their own,** as in `--budget-for 192.0.0.0/16=50000` or
+  `--budget-for 2001:db8::/48=none`. Each network in the range gets that much, in place of
+  `--budget`, and `--limit` still applies. The longest matching range wins. A range can't be given
+  twice, have a bit set past its length, or be longer than its family's prefix.
+- **Set `--budget-networks` well above the networks that ask in one window,** forged ones included.
+  When one more has to be remembered, the one that asked least recently starts again with a whole
+  budget. So a forger can renew a victim's budget by sending that many queries from other networks.
+  Keep the budget small beside the bytes in those, which are at least 7 each.
+
 ## How much memory it needs
 Forged queries can fill the table, and give each count the limit's worth of answers to remember. So
 the server refuses to start unless the zone and such a table fit in half of the process's memory,
-and tells you the largest `--table-size` that would, if any. The other half is for streams.
+and tells you the largest `--table-size` that would, if any. If any budget is set, the networks
+whose spending is remembered have to fit in that half too. The other half is for streams.
 
 The process's memory is what `STET_MEMORY` says, as in `STET_MEMORY=128M`, or else the container's
 limit or the whole machine's. A MB is 1,048,576 bytes. The server needs twice the sum of these:
@@ -52,14 +85,17 @@ limit or the whole machine's. A MB is 1,048,576 bytes. The server needs twice th
   An answer is a reply's status and records, as in the protocol below.
 - For each count of `--table-size`, 240 + 48 × R bytes. R is `--limit` rounded up to a power of two,
   but at least 4 and at most 8192.
+- If any budget is set, 1536 bytes for each of `--budget-networks`, however large the budgets are.
+- For each `--budget-for` after the first 100, 1024 bytes.
 
 | `--limit` | 1 to 4 | 5 to 8 | 100 | 1000 | 4096 | over 4096 |
 |-|-|-|-|-|-|-|
 | One count, in bytes | 432 | 624 | 6384 | 49,392 | 196,848 | 393,456 |
-| The largest table in 1024 MB, about | 1,240,000 | 858,000 | 83,900 | 10,800 | 2720 | 1360 |
+| The largest table in 1024 MB with no budget, about | 1,240,000 | 858,000 | 83,900 | 10,800 | 2720 | 1360 |
 
 So example.zone and the default options need 2 × (1,048,576 + 1812 + 100,000 × 624) bytes, which is
-just over 121 MB. These figures are cautious, and a flood usually takes little over half as much.
+just over 121 MB. A budget adds 2 × 10,000 × 1536 bytes, which makes just over 150 MB. These figures
+are cautious, and a flood usually takes little over half as much.
 
 ## Who gets a stream
 There are as many stream slots as the process's files and memory allow, such as 160 with 256 files.
@@ -95,8 +131,9 @@ allowance.
 
 Proved of the counts:
 - No count lets more full answers through than the limit, in any period of a window's length.
-- An answer is refused only if its count has had the limit's worth within the last window. With a
-  limit over 4096, that period is longer by up to 1/4096 of the window, plus 1 ms.
+- An answer is refused only if its network's budget has no room for it, or its count has had the
+  limit's worth within the last window. With a limit over 4096, that period is longer by up to
+  1/4096 of the window, plus 1 ms.
 - A refused answer gets a truncated reply exactly when its refused count is a multiple of the slip
   ratio, and never if the ratio is 0.
 - A network is an address with every bit past the prefix cleared. Two addresses share one exactly
@@ -107,11 +144,23 @@ Proved of the counts:
 - The table never holds more than its configured number of entries. A query leaves every other
   count as it was, except that a full table may forget one to make room for a new one.
 
+Proved of the budgets, for as long as a network's spending is remembered:
+- In any period of a window's length, a network that has a budget is sent no more bytes over UDP
+  than its queries held plus that budget.
+- The budget refuses an answer only if its excess, with that of the last 1.1 windows plus 1 ms,
+  would be over the budget. It never refuses one that has no excess.
+- A refused answer uses up neither the limit nor the budget, and adds one to its refused count.
+- A network has the budget of the longest range that holds it, or else that of `--budget`.
+- No more networks are remembered than `--budget-networks`, and only those that have a budget. A
+  query leaves every other network's spending as it was, whatever it does to the counts, except that
+  one may be forgotten when there's no room for a new one.
+
 Proved of memory:
-- The server listens, and makes its table, only if the zone and a full table fit in half of the
-  process's memory, by the reckoning above. The largest size that it works out is exactly the
-  largest that fits by that reckoning.
-- However large the limit is, a count remembers its answers in at most 4097 groups.
+- The server listens, and makes its tables, only if the zone, a full table and any budget's networks
+  fit in half of the process's memory, by the reckoning above. The largest size that it works out is
+  exactly the largest that fits by that reckoning.
+- However large the limit is, a count remembers its answers in at most 4097 groups. However large
+  its budget is, a network remembers its spending in at most 11.
 - A stream's limit on memory is no more than what's set aside for its slot.
 
 Proved of the shares:
@@ -125,7 +174,8 @@ Proved of the messages:
 - A message is taken as a query exactly when it has the form above, and its id, type and name are
   read from it as that says. A reply repeats the id.
 - Each datagram that the server receives is judged once, by its sender's address, at a time that's
-  read from the steady clock after it arrived, and with the counts as the one before left them.
+  read from the steady clock after it arrived, and with the counts and spending as the one before
+  left them.
 - Its reply, if it has one, is sent once and to that sender. No other datagram is ever sent.
 - A datagram that isn't a query gets no reply, and no UDP reply is a query.
 - A truncated reply carries no records, and is never larger than its query.
@@ -139,21 +189,24 @@ The proofs stop at the sockets, and don't cover the time or the memory that's re
 
 Only tested:
 - Reading the options and their defaults, and that the limiter is given them and the 4096 above.
+  That includes reading the ranges, and refusing bad ones.
 - Reading the zone file, finding the right records, and laying them out in an answer.
-- That the count which a full table forgets is the one that was least recently asked for.
+- That the count which a full table forgets is the one that was least recently asked for, and
+  that the network which is forgotten is the one that asked least recently.
 - That an IPv4 client of an IPv6 socket counts as IPv4.
 - That a client can get a stream: during a UDP flood, while other streams keep the server busy, and
   within about 10 s when every slot is held by clients that have stopped asking or are blocked by
   unread answers.
 - That the share is worked out from the real number of slots, that each connection's silence and
   ending are noted, and so that one network can't keep another off the stream.
-- That a full table of the largest size leaves the streams their memory, and that a server with room
-  starts. The reckoning's figures come from measuring the built program by hand.
+- That a full table of the largest size, and a budget's networks, leave the streams their memory,
+  and that a server with room starts. The reckoning's figures come from measuring the built program
+  by hand.
 - That a stream never needs more memory than its limit, and isn't cut off for what others use.
 - A stream's timeouts, shutting down, and the exit codes.
 
-The tests compare the limiter and the zone with plain models, and run the whole server on a
-simulated network. The scripts in test/ try the built program on real sockets: under a flood
+The tests compare the limiter, the budgets and the zone with plain models, and run the whole server
+on a simulated network. The scripts in test/ try the built program on real sockets: under a flood
 (run.stet), over IPv6 (ipv6.stet), with every stream slot taken (slots.stet), with one network
-after them all (share.stet), with a busy core (busy.stet), and with little memory and a full table
+after them all (share.stet), with a busy core (busy.stet), and with little memory and full tables
 (table.stet and memory.stet).
