@@ -25,7 +25,8 @@ None.
 8. Once the server has started, no run of datagrams can use up its memory or take the stream away.
    It starts only if the zone and a full table, with every count at its largest, fit in half of the
    process's memory. If any budget is set, `--budget-networks` networks at their largest have to fit
-   there too. It never shrinks either table by itself, or forgets counts or spending early.
+   there too. It never shrinks either table by itself, or forgets counts or spending early. A reload
+   takes a zone only if that fits in the same way.
 9. No network ever holds more than its share of the stream slots, which is half, rounded down, but
    at least one. So one network alone can't keep a client of another from its answer.
 10. In any one window, a network that has a budget is never sent more bytes over UDP than its
@@ -33,6 +34,8 @@ None.
     The one exception is spending that's forgotten: by a restart, or because the network was the
     least recent of `--budget-networks` when one more had to be remembered. Forgetting a count never
     forgets spending.
+11. Every answer comes wholly from one zone, and a reload that fails changes no answer.
+12. A reload never renews an allowance or a budget.
 
 ## Other rules
 - Two answers are identical when their bytes are the same apart from the id. A reply doesn't repeat
@@ -81,4 +84,11 @@ None.
   two for each MB. A client that's turned away sees its connection closed, with no reply.
 - A zone file is UTF-8, and may begin with a byte order mark. Spaces at the ends of a text are
   dropped, and a text can't be empty.
+- From `listening on`, SIGHUP reloads the zone file, and nothing else does. Queries are answered
+  meanwhile, and connections stay open. Signals may share a reload, but the file is always read
+  after the last of them.
+- Each reload is reported in one line on standard error. A failure says why, and once a success is
+  reported, every later query gets the new zone.
+- A reload refuses a file of 0 bytes, even if the server started with one, as it still may. A file
+  of only comments or blank lines is an empty zone.
 - The limit can't be 0, and nor can the port.
