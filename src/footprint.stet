@@ -46,7 +46,7 @@ pub fn process_memory() -> Int? {
 }
 
 fn zone_bytes(zone: Zone) -> Int {
-  bytes_per_answer * zone.answer_count() + bytes_per_zone_byte * zone.content_size()
+  bytes_per_answer * zone.answer_count() + bytes_per_zone_byte * zone.content_size
 }
 
 // The most that one count can take, whatever it's asked and when.

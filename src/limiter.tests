@@ -9,7 +9,9 @@ const query_size = 9
 fn address(text: Str) -> Addr { addr.parse(text) else panic("a test's address is valid") }
 
 fn answer_with(value: [u8]) -> Answer {
-  Answer.of_records([copy value]) else panic("a test's answer fits")
+  var answer = Answer()
+  expect answer.add_record(value)
+  answer
 }
 
 fn new_limiter(limit: Int, max_entries: TableSize = 100, slip_ratio: SlipRatio = 0) -> Limiter {

@@ -38,16 +38,15 @@ pub type Answer { pub readonly bytes: List<u8> }
 pub const no_such_name = Answer { bytes: [Status.no_such_name.code] }
 pub const no_records = Answer { bytes: [Status.no_records.code] }
 
-// Returns none if the reply would be over `max_reply_size`.
-pub fn Answer.of_records(values: [List<u8>]) -> Answer? {
-  var bytes: List<u8> = [Status.found.code]
-  for value in values {
-    bytes.put_be16(try u16.of(value.size))
-    bytes.extend(value)
-    if answer_offset + bytes.size > max_reply_size { return none }
-  }
+// Begins an answer whose records are still to be added.
+pub fn Answer.new() -> Answer { Answer { bytes: [Status.found.code] } }
 
-  Answer { bytes }
+// Returns false, and adds nothing, if the reply would be over `max_reply_size`.
+pub fn Answer.add_record(edit self, value: [u8]) -> Bool {
+  if @reply_size() + 2 + value.size > max_reply_size { return false }
+  @bytes.put_be16(u16(value.size))
+  @bytes.extend(value)
+  true
 }
 
 // The size of the reply that holds this answer.

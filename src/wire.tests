@@ -19,7 +19,8 @@ test "a packet with a bad name, record type or marker isn't a query" {
 }
 
 test "a reply has the id, a status and each record" {
-  answer = Answer.of_records([['h', 'i'], ['!']]) else panic("it's small")
+  var answer = Answer()
+  expect answer.add_record("hi") and answer.add_record("!")
   expect reply(0x0102_0304, answer) == ['R', 1, 2, 3, 4, 0, 0, 2, 'h', 'i', 0, 1, '!']
   expect reply(7, no_such_name) == ['R', 0, 0, 0, 7, 1]
   expect reply(7, no_records) == ['R', 0, 0, 0, 7, 2]
@@ -27,7 +28,8 @@ test "a reply has the id, a status and each record" {
 }
 
 test "a reply has at most 4096 bytes" {
-  largest = Answer.of_records([List.filled(4088, u8('x'))]) else panic("it just fits")
+  var largest = Answer()
+  expect not largest.add_record(List.filled(each(4089, 65_536), u8('x')))
+  expect largest.add_record(List.filled(4088, u8('x')))
   expect reply(7, largest).size == 4096
-  expect Answer.of_records([List.filled(each(4089, 65_536), u8('x'))]) is none
 }

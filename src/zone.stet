@@ -2,7 +2,14 @@
 import addr
 import ./wire { Answer, Query, RecordType }
 
-pub type Zone { names: Set<Text>, answers: Map<(Text, RecordType), Answer> }
+pub type Zone {
+  names: Set<Text> = Set(),
+  sets: Map<(Text, RecordType), RecordSet> = Map(),
+  pub readonly content_size: Int = 0,  // The bytes in each set's name and answer, added up.
+}
+
+// The records of one name and type, in the file's order, and the line that has the first.
+type RecordSet { line_number: Int, answer: Answer }
 
 pub table Problem | message: Literal {
   missing_field   | "expected NAME TYPE VALUE"
@@ -19,9 +26,6 @@ BadLine is Shown {
 }
 
 type Record { name: Text, record_type: RecordType, value: List<u8> }
-
-// The values of one name and type, in the file's order, and the line that has the first.
-type RecordSet { line_number: Int, values: List<List<u8>> = [] }
 
 // Returns the first word, and all that follows the spaces after it.
 fn cut_word(text: Str) -> (Str, Str) {
@@ -48,36 +52,56 @@ fn parse_record(line: Str) -> Record fails Problem {
   Record { name, record_type, value }
 }
 
+// Returns the line of the set's first record if there's no room for this one in its reply.
+fn Zone.add(edit self, record: Record, line_number: Int) -> Int? {
+  key = (record.name, record.record_type)
+  earlier_size = if @sets.get(key) is some(set) {
+    record.name.size + set.answer.bytes.size
+  } else {
+    0
+  }
+
+  @names.add(record.name)
+  edit set = @sets.get_or_insert(key, RecordSet { line_number, answer: Answer() })
+  is_added = set.answer.add_record(record.value)
+  @content_size += record.name.size + set.answer.bytes.size - earlier_size
+  if is_added { none } else { set.line_number }
+}
+
+// Builds a zone a line at a time, and keeps little else, so a large file needn't be in memory.
+pub type Draft {
+  pub readonly so_far: Zone = Zone {},
+  pub readonly line_count: Int = 0,
+  first_too_large: Int? = none,  // It's reported only if no line is bad in itself.
+}
+
+pub fn Draft.new() -> Draft { Draft {} }
+
+pub fn Draft.add_line(edit self, untrimmed: Str) fails BadLine {
+  @line_count += 1
+  line = untrimmed.trim()
+  if line.is_empty() or line.starts_with("#") { return }
+  record = parse_record(line) catch problem { fail BadLine { line_number: @line_count, problem } }
+  if @so_far.add(record, @line_count) is some(too_large) {
+    @first_too_large = min(@first_too_large else too_large, too_large)
+  }
+}
+
+pub fn Draft.finish(take self) -> Zone fails BadLine {
+  if @first_too_large is some(line_number) { fail BadLine { line_number, problem: :too_large } }
+  @so_far
+}
+
 pub fn parse(text: Str) -> Zone fails BadLine {
-  var sets = Map<(Text, RecordType), RecordSet>()
-  for index, untrimmed in text.lines() {
-    line = untrimmed.trim()
-    if line.is_empty() or line.starts_with("#") { continue }
-    line_number = index + 1
-    record = parse_record(line) catch problem { fail BadLine { line_number, problem } }
-    edit set = sets.get_or_insert((record.name, record.record_type), RecordSet { line_number })
-    set.values.push(record.value)
-  }
-
-  var zone = Zone { names: Set(), answers: Map() }
-  for key, set in sets {
-    zone.names.add(key.0)
-    zone.answers[key] = Answer.of_records(set.values)
-      else fail BadLine { line_number: set.line_number, problem: :too_large }
-  }
-
-  zone
+  var draft = Draft()
+  for line in text.lines() { draft.add_line(line) }
+  draft.finish()
 }
 
 pub fn Zone.answer(self, query: Query) -> read Answer {
-  if @answers.get((query.name, query.record_type)) is some(found) { return found }
+  if @sets.get((query.name, query.record_type)) is some(found) { return found.answer }
   if @names.has(query.name) { wire.no_records } else { wire.no_such_name }
 }
 
 // How many pairs of name and type have records.
-pub fn Zone.answer_count(self) -> Int { @answers.size }
-
-// The bytes in all of those names and their answers.
-pub fn Zone.content_size(self) -> Int {
-  @answers.map((key, answer) => key.0.size + answer.bytes.size).sum()
-}
+pub fn Zone.answer_count(self) -> Int { @sets.size }

@@ -26,6 +26,13 @@ test "records that don't fit in one reply are reported at the first of them" {
   expect parse(text) fails BadLine { line_number: 2, problem: :too_large }
 }
 
+test "of several faults, a line that's bad in itself is reported, or else the earliest records" {
+  long = "x".repeat(2044)
+  text = "a text {long}\nb text {long}\nb text {long}\na text {long}\nc text {long}{long}x\n"
+  expect parse(text) fails BadLine { line_number: 1, problem: :too_large }
+  expect parse(text + "d mx 1") fails BadLine { line_number: 6, problem: :unknown_type }
+}
+
 const example_zone: [u8] = embed "../example.zone"
 
 test "example.zone is read as README.md shows, with or without a byte order mark" {
@@ -77,4 +84,7 @@ test "every lookup agrees with a plain search of the lines" (lines: List<Line>) 
       expect look_up(text, record_type, name.spelling) == expected_answer(lines, name, record_type)
     }
   }
+
+  zone = parse(text)
+  expect zone.content_size == zone.sets.map((key, set) => key.0.size + set.answer.bytes.size).sum()
 }
