@@ -2,6 +2,7 @@
 import addr { Addr }
 import net
 import ./limiter { Limiter }
+import ./served { Served }
 import ./spending { Exchange }
 import ./tally { Verdict }
 import ./wire
@@ -69,7 +70,7 @@ fn respond(
 
 // Returns when the task is canceled or the socket fails. Its claims say that each turn of the loop
 // receives one datagram, gives it to `respond`, and sends what that returns.
-pub fn serve(socket: net.Socket, zone: Zone, edit limiter: Limiter) {
+pub fn serve(socket: net.Socket, edit limiter: Limiter) {
   claim never uses Udp except [Udp.receive, Udp.reply]
 
   // Any query fits in the buffer, which has nothing left from the one before.
@@ -78,13 +79,19 @@ pub fn serve(socket: net.Socket, zone: Zone, edit limiter: Limiter) {
   }
 
   // A datagram is judged once, by its own bytes and its sender's address.
-  claim before respond(_, records, client, packet, _) {
-    identical(records, zone)
-      and last Udp.receive(_, received, _) returned :ok(_, sender)
+  claim before respond(_, _, client, packet, _) {
+    last Udp.receive(_, received, _) returned :ok(_, sender)
       and packet == received
       and sender.endpoint() is some(endpoint)
       and client == endpoint.address
       and after respond returned _ { Udp.receive called }
+  }
+
+  // It's answered from one zone, which is the one that's served once it has arrived.
+  claim before respond(_, records, _, _, _) {
+    last Served.zone returned current
+      and identical(records, current.value)
+      and after Udp.receive returned :ok(_, _) { Served.zone called }
   }
 
   // The time is the clock's, and is read after the datagram has arrived.
@@ -129,7 +136,8 @@ pub fn serve(socket: net.Socket, zone: Zone, edit limiter: Limiter) {
     match Udp.receive(socket, edit packet, wire.max_query_size) {
       :ok(_, sender) => {
         client = sender.endpoint() else continue  // A sender on a Unix socket has no address.
-        reply = respond(edit limiter, zone, client.address, packet, Clock.monotonic()) else continue
+        reply = respond(edit limiter, Served.zone(), client.address, packet, Clock.monotonic())
+          else continue
 
         // A forged sender may be unreachable, so a reply that can't be sent is just lost.
         _ = Udp.reply(socket, sender, reply)

@@ -10,6 +10,7 @@ import ./footprint
 import ./ledger { NetworkCount }
 import ./limiter { Limiter, Policy, TableSize }
 import ./network { Ipv4Prefix, Ipv6Prefix, Prefixes }
+import ./served { Served }
 import ./shares { Shares }
 import ./spending { Budget, WindowLength }
 import ./stream
@@ -70,7 +71,7 @@ claim never uses Udp except [net.listen_udp, datagrams.serve]
 claim before Limiter.new(_, secret) { last Random.bytes returned drawn and secret[..] == drawn }
 
 // The loop is given that limiter.
-claim before datagrams.serve(_, _, given) inside serve_datagrams {
+claim before datagrams.serve(_, given) inside serve_datagrams {
   last Limiter.new returned made and identical(given, made)
 }
 
@@ -116,15 +117,16 @@ fn main() -> u8 {
   }
 
   socket = net.listen_udp(address.host, address.port)
-  with stream.Slots = Shares(stream.options.effective_max_connections()) {
+  with Served = served.Holder(records),
+      stream.Slots = Shares(stream.options.effective_max_connections()) {
     has_listened = listener.serve(
       address.host,
       address.port,
       stream.options,
       port => Console.line("listening on {address.line_with_port(port)}"),
-      connection => stream.handle_connection(edit connection, records, policy.prefixes),
+      connection => stream.handle_connection(edit connection, policy.prefixes),
       stream.send_no_goodbye,
-      background: () => serve_datagrams(socket, records, policy),
+      background: () => serve_datagrams(socket, policy),
     )
     if has_listened { 0 } else { 1 }
   }
@@ -143,10 +145,10 @@ fn why_table_is_too_large(memory: Int, records: Zone, policy: Policy) -> LogLine
   "to fit in {half}, --table-size can be at most {largest}"
 }
 
-fn serve_datagrams(socket: net.Socket, records: Zone, policy: Policy) {
+fn serve_datagrams(socket: net.Socket, policy: Policy) {
   var secret = [u8(0); 16]
   for index, byte in Random.bytes(16) { secret[index] = byte }
   var limiter = Limiter(policy, secret)
-  datagrams.serve(socket, records, edit limiter)
+  datagrams.serve(socket, edit limiter)
   if not tasks.is_canceled() { tasks.quit(io.report(1, "resolver: the UDP socket failed")) }
 }

@@ -6,6 +6,7 @@ import net
 import tasks
 import server/listener
 import ./network { Prefixes }
+import ./served { Served }
 import ./shares { Shares }
 import ./wire
 import ./zone { Zone }
@@ -103,7 +104,7 @@ fn respond(zone: Zone, message: [u8]) -> List<u8>? {
 }
 
 // Anything but a query closes the connection, since the client may be speaking another protocol.
-fn answer_queries(edit connection: listener.Connection, zone: Zone) {
+fn answer_queries(edit connection: listener.Connection) {
   // Nothing else reads from the stream or writes to it.
   claim never uses network except [
     listener.Connection.read_exact,
@@ -120,9 +121,16 @@ fn answer_queries(edit connection: listener.Connection, zone: Zone) {
     }
   }
 
-  // Each message is looked up in this zone, and its reply is sent once, before the next is read.
-  claim before respond(records, message) {
-    identical(records, zone) and last read_message returned some(received) and message == received
+  // Each message is looked up in one zone, which is the one that's served once it has arrived.
+  claim before respond(records, _) {
+    last Served.zone returned current
+      and identical(records, current.value)
+      and after read_message returned _ { Served.zone called }
+  }
+
+  // Each message's reply is sent once, before the next is read.
+  claim before respond(_, message) {
+    last read_message returned some(received) and message == received
   }
 
   claim before listener.Connection.send(_, sent) {
@@ -157,11 +165,14 @@ fn answer_queries(edit connection: listener.Connection, zone: Zone) {
 
     message = read_message(edit connection) else return
     if must_wait { Slots.note(connection.socket, :answering) }
-    connection.send(respond(zone, message) else return)
+
+    // The send may wait, so the zone is let go before it.
+    reply = respond(Served.zone(), message) else return
+    connection.send(reply)
   }
 }
 
-fn serve_client(edit connection: listener.Connection, zone: Zone, network: Addr) {
+fn serve_client(edit connection: listener.Connection, network: Addr) {
   // A connection is read and answered only once it's counted in its network's share.
   claim before answer_queries {
     last Slots.admit(socket, counted, _) returned :admitted | :replaces(_)
@@ -169,12 +180,10 @@ fn serve_client(edit connection: listener.Connection, zone: Zone, network: Addr)
       and counted == network
   }
 
-  // Unless it's refused, its queries are answered from this zone, beginning with the first.
+  // Unless it's refused, its queries are answered, beginning with the first.
   claim after Slots.admit returned :admitted | :replaces(_) { answer_queries called }
   claim Slots.admit.calls.size == 1
-  claim before answer_queries(unread, records) {
-    identical(records, zone) and unread.consumed == old connection.consumed
-  }
+  claim before answer_queries(unread) { unread.consumed == old connection.consumed }
 
   // One that's refused or replaced is closed, and no other is.
   claim after Slots.admit(socket, _, _) returned :refused { Net.close(socket) called }
@@ -185,10 +194,10 @@ fn serve_client(edit connection: listener.Connection, zone: Zone, network: Addr)
   }
 
   _slot = take_slot(connection.socket, network) else return
-  answer_queries(edit connection, zone)
+  answer_queries(edit connection)
 }
 
-pub fn handle_connection(edit connection: listener.Connection, zone: Zone, prefixes: Prefixes) {
+pub fn handle_connection(edit connection: listener.Connection, prefixes: Prefixes) {
   // Only `answer_queries` reads from the stream or writes to it.
   claim never uses network except [
     answer_queries,
@@ -199,15 +208,14 @@ pub fn handle_connection(edit connection: listener.Connection, zone: Zone, prefi
 
   // Every client is served, and its network is worked out as it is for a datagram.
   claim serve_client called or last listener.Connection.address returned none
-  claim before serve_client(unread, records, network) {
-    identical(records, zone)
-      and unread.consumed == old connection.consumed
+  claim before serve_client(unread, network) {
+    unread.consumed == old connection.consumed
       and last listener.Connection.address returned some(client)
       and network == prefixes.network_of(client)
   }
 
   match connection.address() {
-    some(client) => serve_client(edit connection, zone, prefixes.network_of(client))
+    some(client) => serve_client(edit connection, prefixes.network_of(client))
     none => close_at_once(connection.socket)  // Its client has reset it already.
   }
 }

@@ -30,13 +30,13 @@ fn network_of(socket: net.ConnId) -> Addr {
 fn serve_few() -> u8 {
   records = zone.parse("big text {largest_text}") catch _ { return 2 }
   few = listener.Options { ..options, max_connections: slot_count }
-  with Slots = Shares(few.effective_max_connections()) {
+  with Served = served.Holder(records), Slots = Shares(few.effective_max_connections()) {
     has_listened = listener.serve(
       "127.0.0.1",
       8090,
       few,
       _ => {},
-      connection => serve_client(edit connection, records, network_of(connection.socket)),
+      connection => serve_client(edit connection, network_of(connection.socket)),
       send_no_goodbye,
     )
     if has_listened { 0 } else { 1 }
