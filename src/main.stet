@@ -10,6 +10,7 @@ import ./footprint
 import ./ledger { NetworkCount }
 import ./limiter { Limiter, Policy, TableSize }
 import ./network { Ipv4Prefix, Ipv6Prefix, Prefixes }
+import ./reload
 import ./served { Served }
 import ./shares { Shares }
 import ./spending { Budget, WindowLength }
@@ -24,7 +25,7 @@ type AnswerLimit = Int where 1 <= it <= 0x7fff_ffff
 // Answers lookups from a zone file, and limits the identical answers that a network gets over UDP.
 data Options is cli.Cli {
   listen: net.Address,  // where to listen, for both UDP and TCP
-  zone: cli.File,       // the records to serve
+  zone: cli.File,       // the records to serve, which SIGHUP reads again
   limiting: LimitOptions,
 }
 
@@ -105,7 +106,8 @@ fn main() -> u8 {
     return io.report(2, "resolver: --listen can't have port 0, since UDP and TCP share a port")
   }
 
-  records = zone.parse(io.read_text(options.zone.path())) catch e {
+  zone_path = options.zone.path()
+  records = zone.parse(io.read_text(zone_path)) catch e {
     return io.report(2, "resolver: can't load the zone: {e}")
   }
 
@@ -126,7 +128,9 @@ fn main() -> u8 {
       port => Console.line("listening on {address.line_with_port(port)}"),
       connection => stream.handle_connection(edit connection, policy.prefixes),
       stream.send_no_goodbye,
-      background: () => serve_datagrams(socket, policy),
+      background: () => {
+        _ = tasks.all(() => serve_datagrams(socket, policy), () => reload.on_each_sighup(zone_path))
+      },
     )
     if has_listened { 0 } else { 1 }
   }

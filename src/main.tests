@@ -3,7 +3,8 @@ import fake_net
 import tasks
 import unix { Machine }
 import server/scenarios {
-  wait, checkpoint, move_clock, run_command, send_sigterm, udp_connect_to, write_bytes,
+  wait, checkpoint, move_clock, reload_config, remove_file, run_command, send_sigterm,
+  set_disk_fault, udp_connect_to, write_bytes, write_file,
 }
 
 with scenarios
@@ -496,4 +497,166 @@ test "a range may be as long as its family's prefix, or hold the whole family" {
     "--budget-for 2001:db8::/48=1 --budget-for 0.0.0.0/0=none",
   )
   with_budget_server(options, () => expect marks("n00") == "F")
+}
+
+// In the two zones for the reload's tests, long.example has an excess of 90.
+const first_zone = "www.example ipv4 192.0.2.1\nsame.example ipv4 192.0.2.5\n"
+  + "old.example ipv4 192.0.2.9\nlong.example text {"x".repeat(100)}\n"
+
+const second_zone = "www.example ipv4 192.0.2.2\nsame.example ipv4 192.0.2.5\n"
+  + "new.example ipv4 192.0.2.7\nlong.example text {"y".repeat(100)}\n"
+
+const reloaded = "resolver: reloaded the zone"
+const not_reloaded = "resolver: the reload failed, so the old zone stays: "
+
+fn with_first_zone(options: Str, scenario: fn()) {
+  with_server("--window 1m {options}".words().list(), first_zone, scenario)
+}
+
+// Writes any files, sends SIGHUP, and returns the one line that's logged.
+fn report_of_sighup(files: [(Str, [u8])] = []) -> Text {
+  since = checkpoint()
+  reload_config(files)
+  wait(10ms)
+  [line] = since.log_lines() else panic("a reload is reported in one line")
+  line
+}
+
+fn reload_with(contents: Str) { expect report_of_sighup([("zone", contents)]) == reloaded }
+
+// Returns an address as it's written, a text, or a word for any other reply.
+fn described(reply: [u8]) -> Text {
+  if reply == no_such_name_reply { return "no-such-name" }
+  if reply == truncated_reply { return "truncated" }
+  expect reply[..6] == www_reply[..6] and reply.be16(6) == u16(reply.size - 8)
+  if reply.size == 12 {
+    reply[8..].map(part => "{part}").join(".")
+  } else {
+    reply[8..].utf8_lossy()
+  }
+}
+
+// These two ask for NAME.example for each name in turn.
+fn over_udp(names: Str, from: Str = "127.1.0.1") -> Text {
+  names.words()
+    .map(name => {
+      packet = query("{name}.example", if name == "long" { 3 } else { 1 })
+      [(_, reply)] = ask_from([from], packet) else return "nothing"
+      described(reply)
+    })
+    .join(" ")
+}
+
+fn over_tcp(names: Str, client: Str = "tcp") -> Text {
+  names.words().map(name => described(send(framed(query("{name}.example")), client)[2..])).join(" ")
+}
+
+test "the zone file is read again at SIGHUP, and not before" {
+  with_first_zone("", () => {
+    write_file("zone", second_zone)
+    wait(6s)
+    expect over_udp("www") == "192.0.2.1"
+    expect report_of_sighup() == reloaded
+    expect over_udp("www new old") == "192.0.2.2 192.0.2.7 no-such-name"
+    expect over_tcp("www new old") == "192.0.2.2 192.0.2.7 no-such-name"
+  })
+}
+
+test "a connection stays open through a reload, and then gets the new zone" {
+  with_first_zone("", () => {
+    expect over_tcp("www") == "192.0.2.1"
+    packet = framed(query("www.example"))
+    expect send(packet[..5], "halfway").is_empty()
+    reload_with(second_zone)
+    expect over_tcp("www") == "192.0.2.2"
+    expect described(send(packet[5..], "halfway")[2..]) == "192.0.2.2"
+  })
+}
+
+test "counts and refused counts carry on through a reload, and a changed answer has its own" {
+  with_first_zone("--limit 2 --slip 2", () => {
+    expect over_udp("same same same www www") == "192.0.2.5 192.0.2.5 nothing 192.0.2.1 192.0.2.1"
+    reload_with(second_zone)
+    expect over_udp("same www www www") == "truncated 192.0.2.2 192.0.2.2 nothing"
+    reload_with(first_zone)
+    expect over_udp("www www") == "nothing truncated"
+  })
+}
+
+test "spending carries on through a reload" {
+  with_first_zone("--budget 100 --slip 1", () => {
+    expect over_udp("long") == "x".repeat(100)
+    reload_with(second_zone)
+    expect over_udp("long") == "truncated"
+    expect over_udp("long", "127.2.0.1") == "y".repeat(100)
+  })
+}
+
+fn expect_refusal(report: Str, reason: Str) {
+  expect report.starts_with(not_reloaded) and report.contains(reason)
+  expect over_tcp("www old new") == "192.0.2.1 192.0.2.9 no-such-name"
+}
+
+test "a file that can't be taken is reported with the reason, and the old zone stays" {
+  with_first_zone("", () => {
+    bad_address = second_zone.replace("192.0.2.7", "nonsense")
+    expect_refusal(report_of_sighup([("zone", bad_address)]), "line 3: the value isn't")
+    too_large = second_zone + "long.example text {"y".repeat(4000)}"
+    expect_refusal(report_of_sighup([("zone", too_large)]), "line 4: the records")
+    remove_file("zone")
+    expect_refusal(report_of_sighup(), "no such file")
+    for _ in 0..2 {
+      expect_refusal(report_of_sighup([("zone", "")]), "0 bytes long")
+    }
+
+    expect_refusal(report_of_sighup([("zone", [0xff])]), "UTF-8")
+    expect_refusal(report_of_sighup([("zone", concat([second_zone, "#", [0xff]]))]), "UTF-8")
+    scenarios.main_host().edit_disk(disk => { disk.denied = ["zone"] })
+    expect_refusal(report_of_sighup(), "denied")
+    scenarios.main_host().edit_disk(disk => { disk.denied = [] })
+
+    reload_with(second_zone)
+    expect over_tcp("www") == "192.0.2.2"
+    reload_with(each("# nothing", "\n"))
+    expect over_tcp("www") == "no-such-name"
+  })
+}
+
+test "a server may start with a file of 0 bytes, and get its zone by a reload" {
+  with_server([], "", () => {
+    expect over_udp("www") == "no-such-name"
+    reload_with("\u{feff}" + second_zone.replace("\n", "\r\n"))
+    expect over_udp("www new") == "192.0.2.2 192.0.2.7"
+  })
+}
+
+test "queries are answered while a reload waits for the disk, and a signal meanwhile isn't lost" {
+  scenarios.run(main, autostart: false, files: [("zone", first_zone)], () => {
+    server = scenarios.start_command("--listen [::]:8090 --zone zone")
+    wait(1s)
+    since = checkpoint()
+    write_file("zone", second_zone)
+    set_disk_fault(:stalled("zone"))
+    for _ in 0..3 {
+      server.signal(:hup)
+      expect over_udp("www") == "192.0.2.1" and over_tcp("www") == "192.0.2.1"
+    }
+
+    expect since.log_lines().is_empty()
+    set_disk_fault(:ok)
+    wait(1s)
+    expect since.log_lines() == [reloaded, reloaded]
+    expect over_udp("www") == "192.0.2.2" and over_tcp("www") == "192.0.2.2"
+  })
+}
+
+test "SIGTERM stops the server at once, even while a reload waits for the disk" {
+  with_first_zone("", () => {
+    set_disk_fault(:stalled("zone"))
+    reload_config([])
+    wait(10ms)
+    since = checkpoint()
+    send_sigterm()
+    expect since.exit_codes() == [0] and checkpoint().at - since.at < 1000
+  })
 }
