@@ -26,7 +26,8 @@ None.
    It starts only if the zone and a full table, with every count at its largest, fit in half of the
    process's memory. If any budget is set, `--budget-networks` networks at their largest have to fit
    there too. It never shrinks either table by itself, or forgets counts or spending early. A reload
-   takes a zone only if that fits in the same way.
+   takes a zone only if that fits in the same way, and no reload can use up the memory or take a
+   stream away either.
 9. No network ever holds more than its share of the stream slots, which is half, rounded down, but
    at least one. So one network alone can't keep a client of another from its answer.
 10. In any one window, a network that has a budget is never sent more bytes over UDP than its
@@ -91,4 +92,9 @@ None.
   reported, every later query gets the new zone.
 - A reload refuses a file of 0 bytes, even if the server started with one, as it still may. A file
   of only comments or blank lines is an empty zone.
+- A reload holds both zones for a while, so it also needs the two, with full tables, to fit in three
+  quarters of the memory. It refuses a line, even a comment, of over 1/256 of the memory. So the
+  server may start with a zone that a reload would refuse, since rule 8 outranks reloading.
+- A reload refuses a file that's written while it's being read, and one that isn't a regular file,
+  such as a pipe. It doesn't try again until the next SIGHUP.
 - The limit can't be 0, and nor can the port.

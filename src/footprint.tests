@@ -79,3 +79,16 @@ test "each range after the first 100 takes 1024 bytes" {
   expect largest_table_size(needed, zone.parse(""), policy) == 1
   expect largest_table_size(needed - 1, zone.parse(""), policy) is none
 }
+
+test "a reload has room for what could start, if both zones fit in three quarters of the memory" {
+  records = zone.parse(example_zone.utf8_lossy())
+  others = 1_048_576 + 100_000 * 624
+  expect room_for_reload(2 * (others + 1812), records, default_policy()) == 1812
+  expect room_for_reload(2 * (others + 1812), records, default_policy(Budgets(0))) < 0
+
+  // Each of these 10,000 names is reckoned at 512 + 3 × (6 + 7) bytes.
+  large = zone.parse(List.filled_by(10_000, n => "n{n.zero_pad(5)} ipv4 192.0.2.1").join("\n"))
+  policy = Policy { ..default_policy(), max_entries: 1 }
+  expect room_for_reload(16 << 20, large, policy) == (12 << 20) - 5_510_000 - 1_048_576 - 624
+  expect room_for_reload(32 << 20, large, policy) == (16 << 20) - 1_048_576 - 624
+}

@@ -129,7 +129,10 @@ fn main() -> u8 {
       connection => stream.handle_connection(edit connection, policy.prefixes),
       stream.send_no_goodbye,
       background: () => {
-        _ = tasks.all(() => serve_datagrams(socket, policy), () => reload.on_each_sighup(zone_path))
+        _ = tasks.all(
+          () => serve_datagrams(socket, policy),
+          () => reload.on_each_sighup(zone_path, memory, policy),
+        )
       },
     )
     if has_listened { 0 } else { 1 }

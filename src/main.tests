@@ -660,3 +660,35 @@ test "SIGTERM stops the server at once, even while a reload waits for the disk" 
     expect since.exit_codes() == [0] and checkpoint().at - since.at < 1000
   })
 }
+
+// Runs on a machine whose memory is just enough for the first zone and a table of 1000 counts.
+fn with_full_memory(scenario: fn()) {
+  scenarios.run(main, autostart: false, files: [("zone", first_zone)], () => {
+    total = 2 * (1_048_576 + footprint.zone_bytes(parsed(first_zone)) + 1000 * 624)
+    Machine.memory.answer_next(:ok(unix.Memory { total, available: total }))
+    scenarios.start(
+      "--listen [::]:8090 --zone zone --table-size 1000".words().map(word => copy word)
+    )
+    scenario()
+  })
+}
+
+fn parsed(text: Str) -> Zone {
+  zone.parse(text) catch _ { panic("a test's zone is valid") }
+}
+
+test "a reload takes a zone that just fits with a full table, and not one with a byte more" {
+  with_full_memory(() => {
+    one_more = second_zone.replace("text y", "text yy")
+    expect_refusal(report_of_sighup([("zone", one_more)]), "doesn't fit in memory")
+    reload_with(second_zone + "# Comments take no room.\n".repeat(1000))
+    expect over_tcp("www") == "192.0.2.2"
+  })
+}
+
+test "a reload refuses a line that's too long for the memory, and names it" {
+  with_full_memory(() => {
+    expect_refusal(report_of_sighup([("zone", second_zone + "#".repeat(14_000))]), "line 5")
+    reload_with(second_zone + "#".repeat(13_000))
+  })
+}

@@ -3,11 +3,14 @@ import cores
 import io
 import net { Reload }
 import tasks
+import ./footprint
+import ./limiter { Policy }
 import ./served { Served }
 import ./zone { Draft, Zone }
 
 table Refusal | message: Literal {
   empty       | "the file is 0 bytes long, so it may still be being written"
+  no_room     | "the new zone doesn't fit in memory, with the old one and full tables"
   stopping    | "the server is stopping"
 }
 
@@ -15,10 +18,12 @@ Refusal is Shown {
   fn text(self) -> LogLine { "{@message}" }
 }
 
-fn read_lines(file: io.File) -> Zone {
+// It stops as soon as the zone is over `room`, so no file can use up the memory.
+fn read_lines(file: io.File, memory: Int, room: Int) -> Zone {
   var draft = Draft()
-  file.each_line(line => {
+  file.each_line(footprint.max_line_bytes(memory), line => {
     draft.add_line(line.utf8() else fail file.error(:not_utf8))
+    if footprint.zone_bytes(draft.so_far) > room { fail Refusal.no_room }
     if not tasks.yield_now() { fail Refusal.stopping }
   })
 
@@ -27,15 +32,16 @@ fn read_lines(file: io.File) -> Zone {
 }
 
 // A file that's written meanwhile is refused, since what was read may be parts of two zones.
-fn read_zone(path: Path) -> Zone {
+fn read_zone(path: Path, memory: Int, room: Int) -> Zone {
   cores.without_blocking(() => {
     file = io.open(path)
-    file.fail_if_changed(() => read_lines(file))
+    file.fail_if_changed(() => read_lines(file, memory, room))
   })
 }
 
-fn reload(path: Path) {
-  records = read_zone(path) catch e {
+fn reload(path: Path, memory: Int, policy: Policy) {
+  room = footprint.room_for_reload(memory, Served.zone(), policy)
+  records = read_zone(path, memory, room) catch e {
     Log.line("resolver: the reload failed, so the old zone stays: {e}")
     return
   }
@@ -45,10 +51,10 @@ fn reload(path: Path) {
 }
 
 // Returns when the task is canceled. A signal that comes during a reload gets another.
-pub fn on_each_sighup(path: Path) {
+pub fn on_each_sighup(path: Path, memory: Int, policy: Policy) {
   var seen = 0
   while Reload.wait(seen) is :again(total) {
     seen = total
-    reload(path)
+    reload(path, memory, policy)
   }
 }
