@@ -4,11 +4,13 @@ import io
 import net
 import settings
 import sockets { Sockets }
+import streams { LineReader }
 import tasks
 
 const text_code: u8 = 3
 const flood_name_count = 200
 pub const truncated_reply: List<u8> = ['R', 0, 0, 0, 7, 3]
+pub const reloaded = "resolver: reloaded the zone"
 
 pub fn check(is_true: Bool, what: Str) {
   if not is_true { panic("expected that {what}") }
@@ -160,6 +162,17 @@ pub fn offered_size(zone: Str, options: [Text], memory: Setting) -> Int {
   size
 }
 
+fn start_server(zone: Str, options: [Text], start: exec.Start) -> exec.Child {
+  :started(server) =
+    exec.start(server_command(zone, options), start) else panic("the server didn't start")
+  check(Exec.stream(server, :output)?.next() is not none, "the server starts")
+  server
+}
+
+fn stop_server(server: exec.Child) {
+  check(exec.stop(server, :term, 10s) is :exited(0), "the server stops cleanly")
+}
+
 // Runs `checks` while the server is listening, and then stops it.
 pub fn with_server<E>(
   zone: Str,
@@ -168,10 +181,50 @@ pub fn with_server<E>(
   variables: List<exec.EnvVar> = [],
   checks: fn() fails E,
 ) {
-  command = server_command(zone, options)
   start = exec.Start { output: :pipe, error: :inherit, limits, settings: variables }
-  :started(server) = exec.start(command, start) else panic("the server didn't start")
-  check(Exec.stream(server, :output)?.next() is not none, "the server starts")
+  server = start_server(zone, options, start)
   checks()
-  check(exec.stop(server, :term, 10s) is :exited(0), "the server stops cleanly")
+  stop_server(server)
 }
+
+// A running server that a script sends SIGHUP to, and whose reports it reads.
+pub type Server { child: exec.Child, log: net.ConnId, lines: LineReader }
+
+pub fn Server.new(
+  zone: Str,
+  options: [Text],
+  limits: List<exec.ResourceLimit> = [],
+  variables: List<exec.EnvVar> = [],
+) -> Server {
+  start = exec.Start { output: :pipe, error: :pipe, limits, settings: variables }
+  child = start_server(zone, options, start)
+  log = Exec.stream(child, :error) else panic("the log is a pipe")
+  Server { child, log, lines: LineReader(4096) }
+}
+
+pub fn Server.send_sighup(self) {
+  check(Exec.signal(@child, :hup, false) is :done, "SIGHUP is sent")
+}
+
+// Skips any line that the listener or the runtime logs.
+pub fn Server.next_report(edit self) -> Text {
+  loop {
+    check(tasks.limit_waits(60s, () => @log.next_line(edit @lines)), "a reload is reported")
+    line = @lines.line().utf8_lossy()
+    if line.starts_with("resolver: ") { return line }
+  }
+}
+
+// Renames a file that holds `zone` over the zone file, sends SIGHUP, and returns the report.
+pub fn Server.report_for(edit self, zone: Str) -> Text {
+  io.save("zone", zone, durable: false)
+  @send_sighup()
+  @next_report()
+}
+
+pub fn Server.reload(edit self, zone: Str) {
+  report = @report_for(zone)
+  check(report == reloaded, "the zone is taken, and not: {report}")
+}
+
+pub fn Server.stop(self) { stop_server(@child) }

@@ -1,7 +1,7 @@
 // Takes every stream slot of the built server, and checks that a newcomer still gets its answer.
 import net
 import tasks
-import ./harness { Client, check, framed, query, text_reply }
+import ./harness { Client, Server, check, framed, query, text_reply }
 
 // A server with this few files has fewer slots still, so as many clients take them all.
 const file_count = 64
@@ -45,6 +45,18 @@ fn check_newcomer(port: net.Port, habit: Habit) {
   for holder in holders { Net.close(holder) }
 }
 
+fn check_reload_with_every_slot_taken(port: net.Port) {
+  options: List<Text> = ["--listen=127.0.0.1:{port}"]
+  var server = Server("big text {largest_text}", options, harness.file_limit(file_count))
+  holders = take_every_slot(port)
+  server.reload("big text new")
+  for holder in holders {
+    check(harness.is_answered(holder, "big", text_reply("new")), "a holder gets the new zone")
+  }
+
+  server.stop()
+}
+
 fn main() {
   port = harness.free_port()
   for habit in Habit.all {
@@ -55,4 +67,6 @@ fn main() {
       () => { check_newcomer(port, habit) },
     )
   }
+
+  check_reload_with_every_slot_taken(port)
 }

@@ -1,0 +1,153 @@
+// Sends SIGHUP to the built server, for what the simulated one can't show: signals that race with
+// queries and with writes, and zones that take time to read.
+import io
+import net
+import tasks
+import ./harness { Client, Server, check, framed, text_reply }
+
+const www_query = concat([['Q', 0, 0, 0, 7, 1], "www.example"])
+const large_name_count = 500_000
+
+// In zone 1, www.example is 192.0.2.1, and in zone 2 it's 192.0.2.2.
+fn zone(number: u8) -> Text {
+  (other, letter) = if number == 1 {
+    ("old.example ipv4 192.0.2.9", "x")
+  } else {
+    ("new.example ipv4 192.0.2.7", "y")
+  }
+
+  "www.example ipv4 192.0.2.{number}\nsame.example ipv4 192.0.2.5\n{other}\n"
+    + "long.example text {letter.repeat(100)}\n"
+}
+
+fn large_zone(number: u8) -> Text {
+  zone(number) + List.filled_by(large_name_count, n => "n{n} text {n}\n").join("")
+}
+
+fn options(port: net.Port) -> List<Text> {
+  ["--listen=127.0.0.1:{port}", "--window=1m", "--limit=2000000000", "--table-size=10"]
+}
+
+fn zone_number_in(reply: [u8]) -> u8 {
+  ['R', 0, 0, 0, 7, 0, 0, 4, 192, 0, 2, number] = reply else panic("a query isn't answered")
+  check(number is 1 | 2, "an answer is from one of the zones")
+  number
+}
+
+// These two ask for www.example, and return which zone the answer is from.
+fn ask_over_udp(client: Client) -> u8 {
+  client.send(www_query)
+  zone_number_in(client.receive() else panic("a datagram isn't answered"))
+}
+
+fn ask_over_tcp(connection: net.Conn) -> u8 {
+  connection.add(framed(www_query))
+  var received = List<u8>()
+  while received.size < 14 {
+    received.extend(
+      tasks.limit_waits(10s, () => connection.next()) else panic("a stream is closed")
+    )
+  }
+
+  zone_number_in(received[2..])
+}
+
+// Set once the last signal has been sent.
+type LastSignal { time: MonotonicTime? = none }
+
+fn LastSignal.note(edit self) { @time = Clock.monotonic() }
+
+fn LastSignal.age(self) -> Duration {
+  if @time is some(time) { Clock.monotonic() - time } else { 0s }
+}
+
+shared port Storm = LastSignal { note, age }
+
+fn ask_through_storm<E>(ask: fn() -> u8 fails E) {
+  while Storm.age() < 2.5s {
+    is_settled = Storm.age() >= 2s
+    check(ask() == 2 or not is_settled, "the file is read after the last signal")
+  }
+}
+
+fn send_storm(server: Server) {
+  for turn in 0..51 {
+    _ = tasks.sleep(10ms)
+    io.save("zone", zone(if turn % 2 == 0 { 2 } else { 1 }), durable: false)
+    server.send_sighup()
+  }
+
+  Storm.note()
+}
+
+fn check_storm(port: net.Port) {
+  server = Server(zone(1), options(port))
+  client = Client("127.1.0.1", port)
+  connection = net.connect("127.0.0.1", port)
+  with Storm = LastSignal {} {
+    _ = tasks.all(
+      () => send_storm(server),
+      () => ask_through_storm(() => ask_over_udp(client)),
+      () => ask_through_storm(() => ask_over_tcp(connection)),
+    )
+  }
+
+  server.stop()
+}
+
+fn check_first_moment(port: net.Port) {
+  for _ in 0..20 {
+    var server = Server(zone(1), options(port))
+    server.send_sighup()
+    check(server.next_report() == harness.reloaded, "a signal is caught from `listening on`")
+    server.stop()
+  }
+}
+
+// A server that stopped to read the file would answer one or two of these from the old zone.
+fn check_answers_meanwhile(port: net.Port) {
+  var server = Server(zone(1), options(port))
+  client = Client("127.1.0.1", port)
+  connection = net.connect("127.0.0.1", port)
+  io.save("zone", large_zone(2), durable: false)
+  server.send_sighup()
+  for _ in 0..10 {
+    check(ask_over_udp(client) == 1 and ask_over_tcp(connection) == 1, "the old zone answers")
+  }
+
+  check(server.next_report() == harness.reloaded, "a large zone is taken")
+  check(ask_over_udp(client) == 2 and ask_over_tcp(connection) == 2, "the new zone answers")
+  last = large_name_count - 1
+  check(client.ask("n{last}") == text_reply("{last}"), "all of the file was read")
+
+  server.send_sighup()
+  server.stop()
+}
+
+// The file is cut short at the end of a line, so what was read of it would pass for a zone.
+fn check_write_meanwhile(port: net.Port) {
+  var server = Server(zone(1), options(port))
+  client = Client("127.1.0.1", port)
+  text = large_zone(2)
+  for size in [zone(2).size, text.size] {
+    io.save("zone", text, durable: false)
+    file = io.open_to_write("zone", durable: false)
+    server.send_sighup()
+    for _ in 0..20 { _ = ask_over_udp(client) }
+    file.resize(size)
+    file.add("late.example text hi\n")
+    report = server.next_report()
+    check(report.contains("the reload failed"), "a file that's being written is refused: {report}")
+    check(ask_over_udp(client) == 1, "the old zone stays")
+  }
+
+  server.stop()
+}
+
+fn main() {
+  port = harness.free_port()
+  check_storm(port)
+  check_first_moment(port)
+  check_answers_meanwhile(port)
+  check_write_meanwhile(port)
+}
