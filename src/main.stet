@@ -87,6 +87,9 @@ claim before net.listen_udp {
 
 claim before listener.serve { net.listen_udp called }
 
+// SIGHUP is caught before the server says that it's listening.
+claim before listener.serve { net.Reload.wait called }
+
 // No other table or ledger is ever made.
 claim before Limiter.new(policy, _) {
   last footprint.process_memory returned some(memory)
@@ -118,6 +121,7 @@ fn main() -> u8 {
     return io.report(2, "resolver: {reason}")
   }
 
+  reload.catch_sighup()
   socket = net.listen_udp(address.host, address.port)
   with Served = served.Holder(records),
       stream.Slots = Shares(stream.options.effective_max_connections()) {

@@ -50,6 +50,9 @@ fn reload(path: Path, memory: Int, policy: Policy) {
   Log.line("resolver: reloaded the zone")
 }
 
+// Until this is called SIGHUP ends the process. After it, each is kept for `on_each_sighup`.
+pub fn catch_sighup() { _ = Reload.wait(-1) }
+
 // Returns when the task is canceled. A signal that comes during a reload gets another.
 pub fn on_each_sighup(path: Path, memory: Int, policy: Policy) {
   var seen = 0
