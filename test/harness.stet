@@ -206,6 +206,22 @@ pub fn Server.send_sighup(self) {
   check(Exec.signal(@child, :hup, false) is :done, "SIGHUP is sent")
 }
 
+fn Server.bytes_read(self) -> Int {
+  pid = Exec.pid(@child)
+  io.read_text("/proc/{pid}/io").words().get(1)?.to_int() else panic("Linux counts what's read")
+}
+
+// Sends SIGHUP, and returns once the server has read the first 100 KB of a large file.
+pub fn Server.begin_reload(self) {
+  earlier = @bytes_read()
+  @send_sighup()
+  deadline = Clock.monotonic() + 20s
+  while @bytes_read() - earlier < 100_000 {
+    check(Clock.monotonic() < deadline, "the server reads the file")
+    _ = tasks.sleep(1ms)
+  }
+}
+
 // Skips any line that the listener or the runtime logs.
 pub fn Server.next_report(edit self) -> Text {
   loop {

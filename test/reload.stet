@@ -104,14 +104,14 @@ fn check_first_moment(port: net.Port) {
   }
 }
 
-// A server that stopped to read the file would answer one or two of these from the old zone.
+// A server that stopped to read the file would answer none of these from the old zone.
 fn check_answers_meanwhile(port: net.Port) {
   var server = Server(zone(1), options(port))
   client = Client("127.1.0.1", port)
   connection = net.connect("127.0.0.1", port)
   io.save("zone", large_zone(2), durable: false)
-  server.send_sighup()
-  for _ in 0..10 {
+  server.begin_reload()
+  for _ in 0..3 {
     check(ask_over_udp(client) == 1 and ask_over_tcp(connection) == 1, "the old zone answers")
   }
 
@@ -120,11 +120,11 @@ fn check_answers_meanwhile(port: net.Port) {
   last = large_name_count - 1
   check(client.ask("n{last}") == text_reply("{last}"), "all of the file was read")
 
-  server.send_sighup()
+  server.begin_reload()
   server.stop()
 }
 
-// The file is cut short at the end of a line, so what was read of it would pass for a zone.
+// The file is cut short, or added to. Either way, what was read of it would pass for a zone.
 fn check_write_meanwhile(port: net.Port) {
   var server = Server(zone(1), options(port))
   client = Client("127.1.0.1", port)
@@ -132,8 +132,7 @@ fn check_write_meanwhile(port: net.Port) {
   for size in [zone(2).size, text.size] {
     io.save("zone", text, durable: false)
     file = io.open_to_write("zone", durable: false)
-    server.send_sighup()
-    for _ in 0..20 { _ = ask_over_udp(client) }
+    server.begin_reload()
     file.resize(size)
     file.add("late.example text hi\n")
     report = server.next_report()
