@@ -1,9 +1,9 @@
 // Gives the built server little memory, and floods the largest table that it accepts until that's
 // full. Then every client that it lets in uses all that it can. None of them may be cut off for
-// what the zone, the table, the ledger or the others use.
+// what the zone, the table, the ledger, a reload or the others use.
 import net
 import tasks
-import ./harness { check, framed, query, text_reply }
+import ./harness { Server, check, framed, query, text_reply }
 
 // The last is the largest. Answers of the other sizes make a connection's buffer grow the furthest.
 const text_sizes = [900, 1825, 3650, 4088]
@@ -29,17 +29,21 @@ fn admitted_clients(port: net.Port) -> List<net.Conn> {
   clients
 }
 
-// Waits before it reads, so that the server has to hold answers back for every client at once.
-fn check_late_reader(client: net.Conn, size: Int) {
-  query_count = bytes_per_client / size
-  client.add(framed(query("n{size}")).repeat(query_count))
-  _ = tasks.sleep(1s)
+fn check_reads_all(client: net.Conn, size: Int, query_count: Int) {
   var unread = framed(text_reply(text_of(size))).size * query_count
   while unread > 0 {
     unread -= (client.next() else panic("a client is cut off")).size
   }
 
   check(unread == 0, "a client gets only its answers")
+}
+
+// Waits before it reads, so that the server has to hold answers back for every client at once.
+fn check_late_reader(client: net.Conn, size: Int) {
+  query_count = bytes_per_client / size
+  client.add(framed(query("n{size}")).repeat(query_count))
+  _ = tasks.sleep(1s)
+  check_reads_all(client, size, query_count)
 }
 
 fn check_streams(port: net.Port) {
@@ -103,6 +107,71 @@ fn check_full_ledger(port: net.Port) {
   })
 }
 
+// A second record doubles the room for an answer, so each name takes the most that it can.
+fn zone_to_reload(name_count: Int) -> Text {
+  padding = lines(name_count, n => "large{n} text {text_of(2040)}\nlarge{n} text {text_of(5)}")
+  large_texts() + harness.flood_zone() + padding
+}
+
+// Returns a server that has the largest table that it accepts, and that table's size.
+fn server_to_reload(port: net.Port, zone: Str) -> (Server, Int) {
+  var options: List<Text> = ["--listen=127.0.0.1:{port}", "--window=1h"]
+  table_size = harness.offered_size(zone, options, "16M")
+  options.push("--table-size={table_size}")
+  (Server(zone, options, variables: harness.memory_limit("16M")), table_size)
+}
+
+// This zone is just under a quarter of the memory, which is the most that can replace itself here.
+fn check_reloads(port: net.Port) {
+  Log.line("trying reloads")
+  zone = zone_to_reload(600)
+  var (server, table_size) = server_to_reload(port, zone)
+  harness.flood(port, pair_count: table_size + 1, times: 5)
+
+  // Each of these is sent an answer from a different copy of the zone, and is then stuck in a send.
+  var stuck = List<net.Conn>()
+  for n in 0..12 {
+    client = harness.connect_from("127.8.{n}.1", port)
+    client.add(framed(query("n4088")).repeat(3000))
+    server.reload(zone)
+    stuck.push(client)
+  }
+
+  for client in stuck { check_reads_all(client, 4088, 3000) }
+  stuck.clear()
+  _ = tasks.sleep(100ms)
+
+  _ = tasks.all(
+    () => for _ in 0..100 {
+      server.reload(zone)
+      _ = tasks.sleep(10ms)
+    },
+    () => check_streams(port),
+  )
+  server.stop()
+}
+
+// Any of these files would take more than all of the memory, or than the old zone leaves.
+fn check_refused_reloads(port: net.Port) {
+  Log.line("trying reloads that don't fit")
+  zone = zone_to_reload(1000)
+  var (server, _) = server_to_reload(port, zone)
+  for (text, reason) in [
+    (zone, "doesn't fit"),
+    (lines(2_000_000, n => "short{n} ipv4 192.0.2.1"), "doesn't fit"),
+    (lines(10_000, _ => "one text {text_of(4000)}"), "line 1:"),
+    ("#".repeat(40_000_000), "line 1"),
+  ] {
+    report = server.report_for(text)
+    check(report.contains(reason), "a reload is refused, and not: {report}")
+    harness.ask_over_tcp(port, "n7", text_reply("7"))
+  }
+
+  server.reload(lines(2_000_000, _ => "# a comment") + "\nn7 text new")
+  harness.ask_over_tcp(port, "n7", text_reply("new"))
+  server.stop()
+}
+
 // A limit that's just over a power of two leaves a count with the most room to spare.
 fn main() {
   port = harness.free_port()
@@ -113,4 +182,6 @@ fn main() {
   check_full_server(port, 1025, lines(2_000_000, _ => "# a comment"))
   check_full_server(port, 5, "", range_count: 4097)
   check_full_ledger(port)
+  check_reloads(port)
+  check_refused_reloads(port)
 }
