@@ -67,17 +67,13 @@ fn largest_ledger(policy: Policy) -> Int {
   if policy.budgets.is_any_set() { policy.max_networks } else { 0 }
 }
 
-// All but the zone, with a full table and a full ledger, and every count and network at its
-// largest.
-fn other_bytes(policy: Policy) -> Int {
+// Whether the zone, a full table and a full ledger, with every count and network at its largest,
+// fit in half of `memory`.
+pub spec fn fits(memory: Int, zone: Zone, policy: Policy) -> Bool {
   table_bytes = policy.max_entries * count_bytes(policy.rule.limit)
   ledger_bytes = largest_ledger(policy) * bytes_per_network
-  program_bytes + range_bytes(policy) + table_bytes + ledger_bytes
-}
-
-// Whether the zone and all of that fit in half of `memory`.
-pub spec fn fits(memory: Int, zone: Zone, policy: Policy) -> Bool {
-  2 * (zone_bytes(zone) + other_bytes(policy)) <= memory
+  2 * (program_bytes + range_bytes(policy) + zone_bytes(zone) + table_bytes + ledger_bytes)
+    <= memory
 }
 
 // Returns the largest that fits with the rest of `policy`, or none if not even one count would.
@@ -96,8 +92,12 @@ pub fn largest_table_size(memory: Int, zone: Zone, policy: Policy) -> TableSize?
 // A reload holds both zones for a while, and may go up to three quarters of the memory for that.
 // The figures here and a stream's are cautious enough to spare that much, but not the whole.
 pub spec fn may_replace(memory: Int, zone: Zone, earlier: Zone, policy: Policy) -> Bool {
+  table_bytes = policy.max_entries * count_bytes(policy.rule.limit)
+  ledger_bytes = largest_ledger(policy) * bytes_per_network
+  both_zones = zone_bytes(zone) + zone_bytes(earlier)
   fits(memory, zone, policy)
-    and 4 * (zone_bytes(zone) + zone_bytes(earlier) + other_bytes(policy)) <= 3 * memory
+    and 4 * (program_bytes + range_bytes(policy) + both_zones + table_bytes + ledger_bytes)
+      <= 3 * memory
 }
 
 // Returns the most `zone_bytes` that a zone may have, if it's to replace `earlier`.
@@ -107,7 +107,11 @@ pub fn room_for_reload(memory: Int, earlier: Zone, policy: Policy) -> Int {
   }
 
   three_quarters = memory - memory.ceil_div(4)
-  min(memory.floor_div(2), three_quarters - zone_bytes(earlier)) - other_bytes(policy)
+  min(memory.floor_div(2), three_quarters - zone_bytes(earlier))
+    - program_bytes
+    - range_bytes(policy)
+    - policy.max_entries * count_bytes(policy.rule.limit)
+    - largest_ledger(policy) * bytes_per_network
 }
 
 // A reload holds one line of the file at a time, so even a comment has to fit.

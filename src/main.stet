@@ -97,6 +97,26 @@ claim before Limiter.new(policy, _) {
     and footprint.fits(memory, records, policy)
 }
 
+// The first zone that's served is the one that was found to fit, and only a reload replaces it.
+claim before served.Holder.new(first) {
+  last zone.parse returned records and identical(first, records)
+}
+
+claim never uses Served.replace except [reload.reload]
+
+// A reload goes by the same memory and options as the start did.
+claim before reload.on_each_sighup(_, memory, policy) {
+  last footprint.process_memory returned some(found)
+    and memory == found
+    and any cli.read<Options>(_, _, _, _, _) returned options {
+      identical(policy, options.limiting.policy())
+    }
+}
+
+// A reload can't renew an allowance or a budget, since the UDP loop makes its one limiter first.
+claim never uses Limiter.new except [serve_datagrams]
+claim before Limiter.new inside serve_datagrams { Limiter.new never called }
+
 // Nothing answers on a stream without first counting it in its network's share.
 claim never uses stream.answer_queries except [stream.serve_client]
 

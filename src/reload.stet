@@ -20,8 +20,12 @@ Refusal is Shown {
 
 // It stops as soon as the zone is over `room`, so no file can use up the memory.
 fn read_lines(file: io.File, memory: Int, room: Int) -> Zone {
+  claim if succeeds and room >= 0 { footprint.zone_bytes(result) <= room }
+
   var draft = Draft()
   file.each_line(footprint.max_line_bytes(memory), line => {
+    invariant room < 0 or footprint.zone_bytes(draft.so_far) <= room
+
     draft.add_line(line.utf8() else fail file.error(:not_utf8))
     if footprint.zone_bytes(draft.so_far) > room { fail Refusal.no_room }
     if not tasks.yield_now() { fail Refusal.stopping }
@@ -33,6 +37,8 @@ fn read_lines(file: io.File, memory: Int, room: Int) -> Zone {
 
 // A file that's written meanwhile is refused, since what was read may be parts of two zones.
 fn read_zone(path: Path, memory: Int, room: Int) -> Zone {
+  claim if succeeds and room >= 0 { footprint.zone_bytes(result) <= room }
+
   cores.without_blocking(() => {
     file = io.open(path)
     file.fail_if_changed(() => read_lines(file, memory, room))
@@ -40,6 +46,23 @@ fn read_zone(path: Path, memory: Int, room: Int) -> Zone {
 }
 
 fn reload(path: Path, memory: Int, policy: Policy) {
+  // The zone is replaced once if the file was read to the end without fault, and otherwise never.
+  claim Served.replace.calls.size == if read_zone returned _ { 1 } else { 0 }
+  claim before Served.replace(next) {
+    last read_zone returned records and identical(next.value, records)
+  }
+
+  // The new zone is no larger than there's room for, beside the one that it replaces.
+  claim before Served.replace(next) {
+    last Served.zone returned earlier
+      and (not footprint.fits(memory, earlier.value, policy)
+        or footprint.may_replace(memory, next.value, earlier.value, policy))
+  }
+
+  // There's one report, and it comes only once the zone has been replaced or refused.
+  claim Log.line.calls.size == 1
+  claim before Log.line { read_zone failed _ or Served.replace returned _ }
+
   room = footprint.room_for_reload(memory, Served.zone(), policy)
   records = read_zone(path, memory, room) catch e {
     Log.line("resolver: the reload failed, so the old zone stays: {e}")
@@ -55,6 +78,22 @@ pub fn catch_sighup() { _ = Reload.wait(-1) }
 
 // Returns when the task is canceled. A signal that comes during a reload gets another.
 pub fn on_each_sighup(path: Path, memory: Int, policy: Policy) {
+  // Only a signal starts a reload.
+  claim before reload {
+    last Reload.wait returned :again(_) and after reload returned _ { Reload.wait called }
+  }
+
+  // It waits only for signals later than those that it had counted before the last reload began.
+  claim before Reload.wait(handled) {
+    if Reload.wait never called {
+      handled == 0
+    } else {
+      last Reload.wait returned :again(total)
+        and handled == total
+        and after Reload.wait returned _ { reload called }
+    }
+  }
+
   var seen = 0
   while Reload.wait(seen) is :again(total) {
     seen = total

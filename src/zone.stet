@@ -5,8 +5,10 @@ import ./wire { Answer, Query, RecordType }
 pub type Zone {
   names: Set<Text> = Set(),
   sets: Map<(Text, RecordType), RecordSet> = Map(),
-  pub readonly content_size: Int = 0,  // The bytes in each set's name and answer, added up.
+  pub readonly content_size: Int = 0,
 }
+  // The bytes in each set's name and answer are added up as they come, since a reload asks often.
+  claim @content_size == @sets.map((key, set) => key.0.size + set.answer.bytes.size).sum()
 
 // The records of one name and type, in the file's order, and the line that has the first.
 type RecordSet { line_number: Int, answer: Answer }
