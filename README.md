@@ -14,7 +14,7 @@ bytes, which holds whatever names are asked.
 | Option | Default | Meaning |
 |-|-|-|
 | `--listen HOST:PORT` | required | The address for both UDP and TCP. `[::]:PORT` takes both families. |
-| `--zone PATH` | required | The zone file, which is read once at the start. |
+| `--zone PATH` | required | The zone file, which is read at the start and at each SIGHUP. |
 | `--limit N` | 5 | How many identical answers a network gets in any one window. |
 | `--window TIME` | 1s | The length of the sliding window. |
 | `--slip N` | 2 | Every nth refused answer gets a truncated reply. With 0, none does. |
@@ -25,9 +25,9 @@ bytes, which holds whatever names are asked.
 | `--budget-for RANGE=BYTES` | no ranges | The budget of each network in a range, or `none`. It may be repeated. |
 | `--budget-networks N` | 10000 | The most networks whose spending is remembered. |
 
-SIGTERM stops the server. It exits with 2 for a bad option or zone file, or if its tables don't fit
-in memory, and with 1 if it can't listen, can't tell how much memory it has, or its UDP socket
-fails.
+SIGHUP [reloads the zone](#changing-the-zone), and SIGTERM stops the server. It exits with 2 for a
+bad option or zone file at the start, or if its tables don't fit in memory, and with 1 if it can't
+listen, can't tell how much memory it has, or its UDP socket fails.
 
 In another bash shell, ask four times over UDP, and then over TCP:
 
@@ -43,6 +43,37 @@ Two are answered, one is dropped, one is truncated, and the stream gets the whol
     reply:
     reply: 52 00 00 00 07 03
     reply: 00 12 52 00 00 00 07 00 00 04 c0 00 02 01 00 04 c0 00 02 02
+
+## Changing the zone
+Edit a copy in the same folder, rename that over the zone file, and send SIGHUP:
+
+    cp example.zone example.zone.new
+    $EDITOR example.zone.new
+    mv example.zone.new example.zone
+    kill -HUP $PID
+
+Then look for the report on the server's standard error, which is like one of these:
+
+    resolver: reloaded the zone
+    resolver: the reload failed, so the old zone stays: line 3: the value isn't an address of that type
+
+After the first, every query gets the new zone, over UDP and TCP. Until then, queries are answered
+from the old one. Connections stay open, the options stay as they were, and counts and spending
+carry on, so a forger gains no new allowance for an answer that hasn't changed, and no new budget.
+
+- **Wait for `listening on`** before you send SIGHUP, since an earlier one may end the server.
+- **After a failure, mend the file and send SIGHUP again.** The server keeps the old zone until
+  then, but a restart would read the file as it is. It refuses a file that's missing, unreadable,
+  not UTF-8 or 0 bytes long, that has a bad line, or that's
+  [too large](#how-much-memory-it-needs). To empty the zone, leave a comment in the file.
+- **If you edit in place, finish writing before you signal.** The server refuses a file whose size
+  or time changes while it's being read. But it can't tell a half-written file from a shorter zone,
+  if the writer has paused. A rename has no such risk.
+- **Signals that come close together may share one reload,** and one report. The file is always read
+  after the last of them.
+
+On one machine, a zone of 2,000,000 names took a little over 1 s to reload, and no answer was held
+up by more than about 0.1 s.
 
 ## Choosing a budget
 The limit doesn't stop a forger who goes round the zone's names, but a budget does. A reply's
@@ -96,6 +127,12 @@ limit or the whole machine's. A MB is 1,048,576 bytes. The server needs twice th
 So example.zone and the default options need 2 × (1,048,576 + 1812 + 100,000 × 624) bytes, which is
 just over 121 MB. A budget adds 2 × 10,000 × 1536 bytes, which makes just over 150 MB. These figures
 are cautious, and a flood usually takes little over half as much.
+
+A reload takes a zone only if the server could have started with it, so leave room for the zone to
+grow when you choose `--table-size`. It holds both zones for a while, so the sum above, with the old
+zone's bytes added, also has to fit in three quarters of the memory. That's always so if the old
+zone takes no more than a quarter. No line of the file, even a comment, may be over 1/256 of the
+memory, which is at least 64 KB.
 
 ## Who gets a stream
 There are as many stream slots as the process's files and memory allow, such as 160 with 256 files.
@@ -155,10 +192,22 @@ Proved of the budgets, for as long as a network's spending is remembered:
   query leaves every other network's spending as it was, whatever it does to the counts, except that
   one may be forgotten when there's no room for a new one.
 
+Proved of reloading:
+- Each answer, over UDP or TCP, is looked up in one zone, which is the one that's being served once
+  its query has arrived.
+- Only a reload changes the zone that's served. If reading the file fails, it leaves the zone alone.
+  Otherwise it replaces it once, with the whole zone that was read. Either way it logs one line,
+  and only after that.
+- A reload never renews an allowance or a budget. The UDP loop keeps one set of counts and spending
+  for as long as it runs, and only datagrams change them.
+- Only a signal starts a reload, and the server never waits for another while it has one that came
+  after the last reload began.
+
 Proved of memory:
 - The server listens, and makes its tables, only if the zone, a full table and any budget's networks
   fit in half of the process's memory, by the reckoning above. The largest size that it works out is
   exactly the largest that fits by that reckoning.
+- A reload takes a zone only if that fits in the same way, and both zones fit in three quarters.
 - However large the limit is, a count remembers its answers in at most 4097 groups. However large
   its budget is, a network remembers its spending in at most 11.
 - A stream's limit on memory is no more than what's set aside for its slot.
@@ -191,6 +240,9 @@ Only tested:
 - Reading the options and their defaults, and that the limiter is given them and the 4096 above.
   That includes reading the ranges, and refusing bad ones.
 - Reading the zone file, finding the right records, and laying them out in an answer.
+- Which files a reload refuses, that it takes the others, and what its report says. Also that
+  queries are answered meanwhile, that connections stay open, and that a SIGHUP right after
+  `listening on` is caught.
 - That the count which a full table forgets is the one that was least recently asked for, and
   that the network which is forgotten is the one that asked least recently.
 - That an IPv4 client of an IPv6 socket counts as IPv4.
@@ -202,11 +254,13 @@ Only tested:
 - That a full table of the largest size, and a budget's networks, leave the streams their memory,
   and that a server with room starts. The reckoning's figures come from measuring the built program
   by hand.
+- That a reload leaves the streams their memory too, however large the file is, and that a slow
+  client doesn't keep an old zone in memory.
 - That a stream never needs more memory than its limit, and isn't cut off for what others use.
 - A stream's timeouts, shutting down, and the exit codes.
 
 The tests compare the limiter, the budgets and the zone with plain models, and run the whole server
 on a simulated network. The scripts in test/ try the built program on real sockets: under a flood
 (run.stet), over IPv6 (ipv6.stet), with every stream slot taken (slots.stet), with one network
-after them all (share.stet), with a busy core (busy.stet), and with little memory and full tables
-(table.stet and memory.stet).
+after them all (share.stet), with a busy core (busy.stet), with signals that race with queries and
+writes (reload.stet), and with little memory and full tables (table.stet and memory.stet).

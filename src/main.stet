@@ -113,15 +113,15 @@ claim before reload.on_each_sighup(_, memory, policy) {
     }
 }
 
-// A reload can't renew an allowance or a budget, since the UDP loop makes its one limiter first.
+// A reload can't renew an allowance or a budget, since only the UDP loop makes a limiter, once.
 claim never uses Limiter.new except [serve_datagrams]
 claim before Limiter.new inside serve_datagrams { Limiter.new never called }
 
 // Nothing answers on a stream without first counting it in its network's share.
 claim never uses stream.answer_queries except [stream.serve_client]
 
-// The exit code is 2 for a bad option or zone file, or a table that doesn't fit, and 1 for any
-// other failure.
+// The exit code is 2 for a bad option or zone file at the start, or a table that doesn't fit, and 1
+// for any other failure.
 fn main() -> u8 {
   options = cli.read<Options>("resolver") catch e { return cli.report(e) }
   address = options.listen
