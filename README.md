@@ -195,29 +195,32 @@ Proved of the budgets, for as long as a network's spending is remembered:
 Proved of reloading:
 - Each answer, over UDP or TCP, is looked up in one zone, which is the one that's being served once
   its query has arrived.
-- Only a reload changes the zone that's served. If reading the file fails, it leaves the zone alone.
-  Otherwise it replaces it once, with the whole zone that was read. Either way it logs one line,
-  and only after that.
-- A reload never renews an allowance or a budget. The UDP loop keeps one set of counts and spending
-  for as long as it runs, and only datagrams change them.
-- Only a signal starts a reload, and the server never waits for another while it has one that came
-  after the last reload began.
+- Only a reload changes the zone that's served. If it refuses the file, the zone stays as it was.
+  Otherwise it swaps the new zone in, in one step. Either way, it then logs one line. That the new
+  zone has all of the file's records is only tested.
+- A reload never renews an allowance or a budget, as long as the loop that answers UDP keeps
+  running. Only datagrams change that loop's counts and spending. That a reload doesn't restart the
+  loop is only tested.
+- Only SIGHUP starts a reload, and one that comes during a reload isn't counted as handled by it.
+  That the server goes on reloading at every SIGHUP is only tested.
 
 Proved of memory:
-- The server listens, and makes its tables, only if the zone, a full table and any budget's networks
-  fit in half of the process's memory, by the reckoning above. The largest size that it works out is
-  exactly the largest that fits by that reckoning.
+- The server listens, and makes its tables, only if it reckons that the zone, a full table and any
+  budget's networks fit in half of the process's memory. The largest `--table-size` that it works
+  out is exactly the largest that fits by that reckoning. That the reckoning is
+  [the sum above](#how-much-memory-it-needs) is only tested.
 - A reload takes a zone only if that fits in the same way, and both zones fit in three quarters.
-- However large the limit is, a count remembers its answers in at most 4097 groups. However large
-  its budget is, a network remembers its spending in at most 11.
+- However large the limit is, a count keeps at most 4097 notes of when its answers were sent.
+  However large its budget is, a network keeps at most 11 notes of its spending.
 - A stream's limit on memory is no more than what's set aside for its slot.
 
 Proved of the shares:
 - A connection is answered only once it's been counted in its client's network. No network has more
   connections counted than its share, and one is counted until it has been closed.
-- The share turns a newcomer away only if its own network has used that up, and none of those
-  connections is noted as ended or as silent for 5 s. A newcomer only ever replaces one that is.
-- A connection that's refused or replaced is closed.
+- While a network is under its share, the share never turns its newcomers away. At its share, a
+  newcomer replaces one of that network's connections that's noted as ended or as silent for 5 s,
+  and is refused only if there's none. Who gets in when every slot is taken is only tested.
+- A connection that's refused or replaced in that way is closed.
 
 Proved of the messages:
 - A message is taken as a query exactly when it has the form above, and its id, type and name are
@@ -232,13 +235,13 @@ Proved of the messages:
   refusals in one count.
 - Once a client has a stream, each query on it is sent its whole answer, once and in order, and
   nothing in between. That ends only at a message that isn't a query, or when a read or a write
-  fails.
+  fails. That includes a timeout, a shutdown, and losing the slot to a newcomer.
 
 The proofs stop at the sockets, and don't cover the time or the memory that's really used.
 
 Only tested:
-- Reading the options and their defaults, and that the limiter is given them and the 4096 above.
-  That includes reading the ranges, and refusing bad ones.
+- Reading the options and their defaults, and that the limits and budgets use those values. That
+  includes reading the ranges and refusing bad ones, and the figures 4096 and 4097 above.
 - Reading the zone file, finding the right records, and laying them out in an answer.
 - Which files a reload refuses, that it takes the others, and what its report says. Also that
   queries are answered meanwhile, that connections stay open, and that a SIGHUP right after
