@@ -44,3 +44,47 @@ Each was seen, and could hurt a user. README.md or NOTES.md allows for the first
 9. **With very few files, a storm of connections can make a reload fail.** It's reported as "too
    many files are open", and the old zone stays. That was 7 reloads of 521 with `ulimit -n 64`, and
    none of thousands with 256 or 1024.
+
+## 2027-01-07, at 0be350e
+**No bug found.** This looked where the review above didn't, on the built program, over loopback.
+
+- SIGHUP under `nohup`, and with the signal ignored or blocked at the start. A file without read
+  permission, and a client at `::1` with a limit and a range's budget.
+- Forged senders that can't be answered: port 0, a broadcast address and the server itself. Floods
+  of empty, oversized and other datagrams that aren't queries.
+- 2500 batches of up to 20,000 queries on a stream, ending in a half-close, half a query or garbage,
+  with every byte compared. Ids that look like HTTP, TLS or STUN, with names of every length.
+- The stream's timeouts and the sliding window by the real clock, slow readers, every slot held with
+  answers unread, and a stop and restart with answers owed. Beside 7000 busy streams, no datagram
+  was lost, and 100,000 names reloaded in 0.2 s.
+- About 1250 spellings of addresses against `inet_pton`, a zone of 60,000 lines of mixed line endings
+  and non-ASCII text, odd spellings of the options, and 40,000 ranges.
+
+Not tried: listening on `0.0.0.0` or `[::]`, IPv6 clients of several networks, a link that's slow or
+loses packets, and a container's memory limit.
+
+### More gaps for the owner to decide
+Each was seen. In 10 and 11, NOTES.md promises more than the program does. README.md or NOTES.md
+allows for 12 and 13.
+
+10. **One address can crowd others off TCP by connecting fast enough,** despite rule 9's last
+    sentence. While one connected and reset about 150,000 times a second, the system's queue of new
+    connections stayed full, and 33 of 80 tries from another network timed out after 5 s. About
+    67,000 a second from one network did the same, but 20,000 held nobody up. Open streams and UDP
+    were still answered, and nothing was logged. It's a gap and not a bug, since it takes more
+    connections than the server's core can accept.
+11. **A write that keeps the file's size and time can give an answer from two zones.** Two files of
+    one size and time had www as 192.0.2.1 and 198.51.100.1, and as 192.0.2.2 and 198.51.100.2, with
+    1,000,000 lines between. During a reload of the first, `dd conv=notrunc` wrote the second over
+    it and `touch -r` put the time back. The report was "reloaded the zone", and www was 192.0.2.1
+    and 198.51.100.2 until the next SIGHUP. NOTES.md says that a file that's written meanwhile is
+    refused, and README.md only that one whose size or time changes is. `cp` and `cp -p` were
+    refused, eight times out of eight.
+12. **One address can leave its neighbors with no answer at all.** With 256 files, `--slip 1` and
+    `--window 1m`, 127.2.0.1 used up the limit, and held the network's 80 slots by asking every 2 s.
+    Ten times out of ten, 127.2.0.2 was told to use TCP, and was then turned away there.
+13. **A SIGHUP while the server is starting kills it,** with no message. With 1,000,000 names, one
+    that was sent 0.2 s after the start did. So a zone update that meets a restart can stop it.
+14. **A file whose lines end in CR alone is taken as one line, with no warning.** example.zone saved
+    that way is all one comment, so the report was "reloaded the zone" and www.example was gone. If
+    the first line is a text, the later lines are served as part of it.
