@@ -87,7 +87,7 @@ test "a reload has room for what could start, if both zones fit in three quarter
   expect room_for_reload(2 * (others + 1812), records, default_policy(Budgets(0))) < 0
 
   // Each of these 10,000 names is reckoned at 512 + 3 × (6 + 7) bytes.
-  large = zone.parse(List.filled_by(10_000, n => "n{n.zero_pad(5)} ipv4 192.0.2.1").join("\n"))
+  large = zone.parse(List.filled_by(10_000, n => "n{n.zero_pad(5)} ipv4 192.0.2.1\n").join(""))
   policy = Policy { ..default_policy(), max_entries: 1 }
   expect room_for_reload(16 << 20, large, policy) == (12 << 20) - 5_510_000 - 1_048_576 - 624
   expect room_for_reload(32 << 20, large, policy) == (16 << 20) - 1_048_576 - 624

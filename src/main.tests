@@ -65,7 +65,7 @@ test "a datagram that isn't a query gets no reply, and the server carries on" {
 }
 
 test "a bad zone file stops the server from starting, and its line is named" {
-  scenarios.run(main, autostart: false, files: [("zone", "www ipv4 192.0.2.1\nwww mx 1")], () => {
+  scenarios.run(main, autostart: false, files: [("zone", "www ipv4 192.0.2.1\nwww mx 1\n")], () => {
     result = run_command("--listen 127.0.0.1:8090 --zone zone")
     expect result.exit_code == 2
     expect result.stderr.contains("line 2: the type must be ipv4, ipv6 or text")
@@ -345,7 +345,7 @@ fn text_reply(name: Str) -> List<u8> {
 fn with_budget_server(options: Str, scenario: fn()) {
   lines = (numbered_names(100) + ["mid", "big"]).map(name => "{name} text {text_of(name)}\n")
   words = "--window 1m --slip 1 {options}"
-  with_server(words.words().list(), lines.join("") + "www.example ipv4 192.0.2.1", scenario)
+  with_server(words.words().list(), lines.join("") + "www.example ipv4 192.0.2.1\n", scenario)
 }
 
 // Asks for each name in turn. Returns F for each full answer, T for each truncated reply, and a dot
@@ -601,7 +601,7 @@ test "a file that can't be taken is reported with the reason, and the old zone s
   with_first_zone("", () => {
     bad_address = second_zone.replace("192.0.2.7", "nonsense")
     expect_refusal(report_of_sighup([("zone", bad_address)]), "line 3: the value isn't")
-    too_large = second_zone + "long.example text {"y".repeat(4000)}"
+    too_large = second_zone + "long.example text {"y".repeat(4000)}\n"
     expect_refusal(report_of_sighup([("zone", too_large)]), "line 4: the records")
     remove_file("zone")
     expect_refusal(report_of_sighup(), "no such file")
@@ -609,15 +609,15 @@ test "a file that can't be taken is reported with the reason, and the old zone s
       expect_refusal(report_of_sighup([("zone", "")]), "0 bytes long")
     }
 
-    expect_refusal(report_of_sighup([("zone", [0xff])]), "UTF-8")
-    expect_refusal(report_of_sighup([("zone", concat([second_zone, "#", [0xff]]))]), "UTF-8")
+    expect_refusal(report_of_sighup([("zone", [0xff, '\n'])]), "UTF-8")
+    expect_refusal(report_of_sighup([("zone", concat([second_zone, "#", [0xff], "\n"]))]), "UTF-8")
     scenarios.main_host().edit_disk(disk => { disk.denied = ["zone"] })
     expect_refusal(report_of_sighup(), "denied")
     scenarios.main_host().edit_disk(disk => { disk.denied = [] })
 
     reload_with(second_zone)
     expect over_tcp("www") == "192.0.2.2"
-    reload_with(each("# nothing", "\n"))
+    reload_with(each("# nothing\n", "\n"))
     expect over_tcp("www") == "no-such-name"
   })
 }
@@ -688,7 +688,7 @@ test "a reload takes a zone that just fits with a full table, and not one with a
 
 test "a reload refuses a line that's too long for the memory, and names it" {
   with_full_memory(() => {
-    expect_refusal(report_of_sighup([("zone", second_zone + "#".repeat(14_000))]), "line 5")
-    reload_with(second_zone + "#".repeat(13_000))
+    expect_refusal(report_of_sighup([("zone", "{second_zone}{"#".repeat(14_000)}\n")]), "line 5")
+    reload_with("{second_zone}{"#".repeat(13_000)}\n")
   })
 }

@@ -28,7 +28,7 @@ fn network_of(socket: net.ConnId) -> Addr {
 }
 
 fn serve_few() -> u8 {
-  records = zone.parse("big text {largest_text}") catch _ { return 2 }
+  records = zone.parse("big text {largest_text}\n") catch _ { return 2 }
   few = listener.Options { ..options, max_connections: slot_count }
   with Served = served.Holder(records), Slots = Shares(few.effective_max_connections()) {
     has_listened = listener.serve(

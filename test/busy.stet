@@ -58,7 +58,7 @@ fn main() {
   for loads in mixes {
     Log.line("trying {loads}")
     harness.with_server(
-      "www text hi\nbig text {largest_text}",
+      "www text hi\nbig text {largest_text}\n",
       ["--listen=127.0.0.1:{port}"],
       () => {
         tasks.cancel_when(() => check_newcomers(port), () => keep_busy(port, loads))

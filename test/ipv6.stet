@@ -6,7 +6,7 @@ import ./harness { Client, ask_over_tcp, check, text_reply, truncated_reply }
 
 fn with_server<E>(address: Str, checks: fn() fails E) {
   options: List<Text> = ["--listen={address}", "--limit=1", "--window=1h", "--slip=1"]
-  harness.with_server("www text hi", options, checks)
+  harness.with_server("www text hi\n", options, checks)
 }
 
 fn check_ipv6_clients(port: net.Port) {

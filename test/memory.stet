@@ -58,7 +58,9 @@ fn large_texts() -> Text {
   text_sizes.map(size => "n{size} text {text_of(size)}\n").join("")
 }
 
-fn lines(count: Int, line: fn(Int) -> Text) -> Text { List.filled_by(count, line).join("\n") }
+fn lines(count: Int, line: fn(Int) -> Text) -> Text {
+  List.filled_by(count, line).join("\n") + "\n"
+}
 
 // `padding` is more of the zone, which nobody asks for. No client is in any of the ranges.
 fn check_full_server(port: net.Port, limit: Int, padding: Str, range_count: Int = 0) {
@@ -160,14 +162,14 @@ fn check_refused_reloads(port: net.Port) {
     (zone, "doesn't fit"),
     (lines(2_000_000, n => "short{n} ipv4 192.0.2.1"), "doesn't fit"),
     (lines(10_000, _ => "one text {text_of(4000)}"), "line 1:"),
-    ("#".repeat(40_000_000), "line 1"),
+    ("#".repeat(40_000_000) + "\n", "line 1"),
   ] {
     report = server.report_for(text)
     check(report.contains(reason), "a reload is refused, and not: {report}")
     harness.ask_over_tcp(port, "n7", text_reply("7"))
   }
 
-  server.reload(lines(2_000_000, _ => "# a comment") + "\nn7 text new")
+  server.reload(lines(2_000_000, _ => "# a comment") + "n7 text new\n")
   harness.ask_over_tcp(port, "n7", text_reply("new"))
   server.stop()
 }

@@ -11,7 +11,7 @@ const share = 80
 fn with_server<E>(port: net.Port, options: [Text], checks: fn() fails E) {
   var all_options: List<Text> = ["--listen=127.0.0.1:{port}"]
   all_options.extend(options)
-  zone = "www text hi\nbig text {"t".repeat(4088)}"
+  zone = "www text hi\nbig text {"t".repeat(4088)}\n"
   harness.with_server(zone, all_options, harness.file_limit(file_count), checks: checks)
 }
 

@@ -47,9 +47,9 @@ fn check_newcomer(port: net.Port, habit: Habit) {
 
 fn check_reload_with_every_slot_taken(port: net.Port) {
   options: List<Text> = ["--listen=127.0.0.1:{port}"]
-  var server = Server("big text {largest_text}", options, harness.file_limit(file_count))
+  var server = Server("big text {largest_text}\n", options, harness.file_limit(file_count))
   holders = take_every_slot(port)
-  server.reload("big text new")
+  server.reload("big text new\n")
   for holder in holders {
     check(harness.is_answered(holder, "big", text_reply("new")), "a holder gets the new zone")
   }
@@ -61,7 +61,7 @@ fn main() {
   port = harness.free_port()
   for habit in Habit.all {
     harness.with_server(
-      "big text {largest_text}",
+      "big text {largest_text}\n",
       ["--listen=127.0.0.1:{port}"],
       harness.file_limit(file_count),
       () => { check_newcomer(port, habit) },
