@@ -692,3 +692,40 @@ test "a reload refuses a line that's too long for the memory, and names it" {
     reload_with("{second_zone}{"#".repeat(13_000)}\n")
   })
 }
+
+const small_zone = "www.example ipv4 192.0.2.123\nmail.example ipv4 192.0.2.25\n"
+const no_ending = "the line has no ending"
+
+// Starts a second server on the zone file, and returns it once it's listening or has exited.
+fn start_another() -> scenarios.HostProcess {
+  server = scenarios.start_command("--listen [::]:8091 --zone zone")
+  wait(100ms)
+  server
+}
+
+// Tries a file both ways, while a server has the small zone.
+fn expect_bad_file(contents: [u8], reason: Str) {
+  report = report_of_sighup([("zone", contents)])
+  expect report.starts_with(not_reloaded) and report.contains(reason)
+  expect over_tcp("www mail") == "192.0.2.123 192.0.2.25"
+
+  server = start_another()
+  expect server.exit_code() == 2 and server.stdout().is_empty()
+  expect server.stderr().contains(reason)
+}
+
+test "a file that's cut short is refused, unless that's exactly between two lines" {
+  with_server([], small_zone, () => {
+    for size in 1..small_zone.size {
+      if size == 29 { continue }
+      expect_bad_file(small_zone[..size], "line {if size < 29 { 1 } else { 2 }}: {no_ending}")
+    }
+
+    for last_line in ["# end", "  "] {
+      expect_bad_file(small_zone + last_line, "line 3: {no_ending}")
+    }
+
+    reload_with(small_zone[..29])
+    expect over_tcp("www mail") == "192.0.2.123 no-such-name"
+  })
+}
