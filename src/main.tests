@@ -729,3 +729,48 @@ test "a file that's cut short is refused, unless that's exactly between two line
     expect over_tcp("www mail") == "192.0.2.123 no-such-name"
   })
 }
+
+// Only `address` gives www.example an address.
+table GoodLine | written: Str {
+  address      | "www.example ipv4 192.0.2.123"
+  text         | "a text é é"
+  comment      | "# é"
+  spaces       | " \t"
+  blank        | ""
+}
+
+data WrittenLine { line: GoodLine, ends_with_cr_lf: Bool }
+type FewLines = List<WrittenLine> where 1 <= it.size <= 4
+data GoodFile { has_byte_order_mark: Bool, lines: FewLines }
+
+fn GoodFile.first_lines(self, count: Int) -> List<u8> {
+  lines = @lines[..count].map(each => {
+    "{each.line.written}{if each.ends_with_cr_lf { "\r\n" } else { "\n" }}"
+  })
+
+  concat([if @has_byte_order_mark { "\u{feff}" } else { "" }, lines.join("")])
+}
+
+// Tries a file both ways, and then puts the small zone back.
+fn expect_good_file(contents: [u8], address_count: Int) {
+  expect report_of_sighup([("zone", contents)]) == reloaded
+  reply = send(framed(query("www.example")), "tcp")[2..]
+  expect reply[6..] == concat([[0, 4, 192, 0, 2, 123]]).repeat(address_count)
+
+  server = start_another()
+  expect server.stdout().starts_with("listening on")
+  server.signal(:term)
+  reload_with(small_zone)
+}
+
+test "wherever a file is cut, it's served only if all of its lines are whole" (file: GoodFile) {
+  with_server([], small_zone, () => {
+    var size = 1
+    for count in 1..=file.lines.size {
+      whole = file.first_lines(count)
+      for cut in size..whole.size { expect_bad_file(whole[..cut], "line {count}: {no_ending}") }
+      expect_good_file(whole, file.lines[..count].count(each => each.line is :address))
+      size = whole.size + 1
+    }
+  })
+}
