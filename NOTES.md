@@ -37,6 +37,7 @@ None.
     forgets spending.
 11. Every answer comes wholly from one zone, and a reload that fails changes no answer.
 12. A reload never renews an allowance or a budget.
+13. A file with an unfinished last line is never served, at the start or by a reload.
 
 ## Other rules
 - Two answers are identical when their bytes are the same apart from the id. A reply doesn't repeat
@@ -84,7 +85,7 @@ None.
 - There are as many stream slots as the process's limits on files and memory allow, which is at most
   two for each MB. A client that's turned away sees its connection closed, with no reply.
 - A zone file is UTF-8, and may begin with a byte order mark. Spaces at the ends of a text are
-  dropped, and a text can't be empty.
+  dropped, and a text can't be empty. A file of only that mark has an unfinished line.
 - From `listening on`, SIGHUP reloads the zone file, and nothing else does. Queries are answered
   meanwhile, and connections stay open. Signals may share a reload, but the file is always read
   after the last of them.

@@ -149,6 +149,10 @@ Each line is `NAME TYPE VALUE`, as in [example.zone](example.zone), or is blank,
 The type is `ipv4`, `ipv6` or `text`, and a text is the rest of its line. A name is up to 255
 letters, digits, `-` and `_`, with single dots between them, and its case is ignored.
 
+Every line ends with a line feed, or with CR LF. A last line that doesn't is a bad line, even if
+it's a comment or only spaces, since the file may have been cut short. A file that's cut exactly
+between two lines looks like a shorter zone, and is still taken.
+
 ## The protocol
 Numbers are big-endian. Over TCP, each message follows its size in two bytes.
 

@@ -130,7 +130,7 @@ fn main() -> u8 {
   }
 
   zone_path = options.zone.path()
-  records = zone.parse(io.read_text(zone_path)) catch e {
+  records = zone.parse(io.read(zone_path)) catch e {
     return io.report(2, "resolver: can't load the zone: {e}")
   }
 

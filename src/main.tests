@@ -698,7 +698,7 @@ const no_ending = "the line has no ending"
 
 // Starts a second server on the zone file, and returns it once it's listening or has exited.
 fn start_another() -> scenarios.HostProcess {
-  server = scenarios.start_command("--listen [::]:8091 --zone zone")
+  server = scenarios.start_command("--listen [::]:7000 --zone zone")
   wait(100ms)
   server
 }
@@ -759,7 +759,7 @@ fn expect_good_file(contents: [u8], address_count: Int) {
 
   server = start_another()
   expect server.stdout().starts_with("listening on")
-  server.signal(:term)
+  server.signal(:kill)  // In a scene, its clean shutdown would close both servers' idle streams.
   reload_with(small_zone)
 }
 

@@ -2,6 +2,7 @@
 import cores
 import io
 import net { Reload }
+import streams { LineReader }
 import tasks
 import ./footprint
 import ./limiter { Policy }
@@ -22,16 +23,18 @@ Refusal is Shown {
 fn read_lines(file: io.File, memory: Int, room: Int) -> Zone {
   claim if succeeds and room >= 0 { footprint.zone_bytes(result) <= room }
 
-  var draft = Draft()
-  file.each_line(footprint.max_line_bytes(memory), line => {
+  size = file.size()
+  var draft = Draft(), lines = LineReader.new_fail_fast(footprint.max_line_bytes(memory))
+  while file.next_line(edit lines) {
     invariant room < 0 or footprint.zone_bytes(draft.so_far) <= room
 
-    draft.add_line(line.utf8() else fail file.error(:not_utf8))
+    if lines.at > size { fail file.error(:changed) }  // Or a writer could keep this going.
+    draft.add_line(lines.line_with_ending())
     if footprint.zone_bytes(draft.so_far) > room { fail Refusal.no_room }
     if not tasks.yield_now() { fail Refusal.stopping }
-  })
+  }
 
-  if file.size() == 0 { fail Refusal.empty }
+  if size == 0 { fail Refusal.empty }
   draft.finish()
 }
 

@@ -2,6 +2,8 @@
 import addr
 import ./wire { Answer, Query, RecordType }
 
+const byte_order_mark = "\u{feff}"
+
 pub type Zone {
   names: Set<Text> = Set(),
   sets: Map<(Text, RecordType), RecordSet> = Map(),
@@ -14,6 +16,8 @@ pub type Zone {
 type RecordSet { line_number: Int, answer: Answer }
 
 pub table Problem | message: Literal {
+  no_ending       | "the line has no ending, so the file may have been cut short"
+  not_utf8        | "the line isn't valid UTF-8"
   missing_field   | "expected NAME TYPE VALUE"
   bad_name        | "a name is up to 255 letters, digits, - and _, with single dots between them"
   unknown_type    | "the type must be ipv4, ipv6 or text"
@@ -28,6 +32,12 @@ BadLine is Shown {
 }
 
 type Record { name: Text, record_type: RecordType, value: List<u8> }
+
+// The ending is judged first, since a file may be cut in the middle of a character.
+fn decode_line(line: [u8]) -> Str fails Problem {
+  if line.last() != '\n' { fail :no_ending }
+  line.utf8() else fail :not_utf8
+}
 
 // Returns the first word, and all that follows the spaces after it.
 fn cut_word(text: Str) -> (Str, Str) {
@@ -79,9 +89,11 @@ pub type Draft {
 
 pub fn Draft.new() -> Draft { Draft {} }
 
-pub fn Draft.add_line(edit self, untrimmed: Str) fails BadLine {
+// Takes a line just as it is in the file, with any ending or byte order mark.
+pub fn Draft.add_line(edit self, written: [u8]) fails BadLine {
   @line_count += 1
-  line = untrimmed.trim()
+  text = decode_line(written) catch problem { fail BadLine { line_number: @line_count, problem } }
+  line = (if @line_count == 1 { text.trim_prefix(byte_order_mark) } else { text }).trim()
   if line.is_empty() or line.starts_with("#") { return }
   record = parse_record(line) catch problem { fail BadLine { line_number: @line_count, problem } }
   if @so_far.add(record, @line_count) is some(too_large) {
@@ -94,9 +106,15 @@ pub fn Draft.finish(take self) -> Zone fails BadLine {
   @so_far
 }
 
-pub fn parse(text: Str) -> Zone fails BadLine {
-  var draft = Draft()
-  for line in text.lines() { draft.add_line(line) }
+pub fn parse(contents: [u8]) -> Zone fails BadLine {
+  var draft = Draft(), start = 0
+  for at, byte in contents {
+    if byte == '\n' or at == contents.size - 1 {
+      draft.add_line(contents[start..at + 1])
+      start = at + 1
+    }
+  }
+
   draft.finish()
 }
 
