@@ -774,3 +774,15 @@ test "wherever a file is cut, it's served only if all of its lines are whole" (f
     }
   })
 }
+
+const stray_cr = "a CR is allowed only right before a line feed"
+
+test "a CR that isn't right before a line feed makes its line bad, even a comment or a text" {
+  with_server([], small_zone, () => {
+    expect_bad_file("# zone\rwww.example ipv4 192.0.2.1\r", "line 1: {stray_cr}")
+    expect_bad_file("a.example text hello\rwww.example ipv4 192.0.2.1\n", "line 1: {stray_cr}")
+    expect_bad_file(small_zone + "# note\rb.example ipv4 192.0.2.2\n", "line 3: {stray_cr}")
+    reload_with("a.example text hello\r\n")
+    expect described(send(framed(query("a.example", 3)), "tcp")[2..]) == "hello"
+  })
+}
