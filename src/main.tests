@@ -704,26 +704,28 @@ fn start_another() -> scenarios.HostProcess {
 }
 
 // Tries a file both ways, while a server has the small zone.
-fn expect_bad_file(contents: [u8], reason: Str) {
+fn expect_bad_file(contents: [u8], phrases: [Text]) {
   report = report_of_sighup([("zone", contents)])
-  expect report.starts_with(not_reloaded) and report.contains(reason)
+  expect report.starts_with(not_reloaded) and phrases.all(phrase => report.contains(phrase))
   expect over_tcp("www mail") == "192.0.2.123 192.0.2.25"
 
   server = start_another()
   expect server.exit_code() == 2 and server.stdout().is_empty()
-  expect server.stderr().contains(reason)
+  expect phrases.all(phrase => server.stderr().contains(phrase))
+}
+
+fn expect_bad_line(contents: [u8], line_number: Int, reason: Str) {
+  expect_bad_file(contents, ["line {line_number}: ", "{reason}"])
 }
 
 test "a file that's cut short is refused, unless that's exactly between two lines" {
   with_server([], small_zone, () => {
     for size in 1..small_zone.size {
       if size == 29 { continue }
-      expect_bad_file(small_zone[..size], "line {if size < 29 { 1 } else { 2 }}: {no_ending}")
+      expect_bad_line(small_zone[..size], if size < 29 { 1 } else { 2 }, no_ending)
     }
 
-    for last_line in ["# end", "  "] {
-      expect_bad_file(small_zone + last_line, "line 3: {no_ending}")
-    }
+    for last_line in ["# end", "  "] { expect_bad_line(small_zone + last_line, 3, no_ending) }
 
     reload_with(small_zone[..29])
     expect over_tcp("www mail") == "192.0.2.123 no-such-name"
@@ -768,7 +770,7 @@ test "wherever a file is cut, it's served only if all of its lines are whole" (f
     var size = 1
     for count in 1..=file.lines.size {
       whole = file.first_lines(count)
-      for cut in size..whole.size { expect_bad_file(whole[..cut], "line {count}: {no_ending}") }
+      for cut in size..whole.size { expect_bad_line(whole[..cut], count, no_ending) }
       expect_good_file(whole, file.lines[..count].count(each => each.line is :address))
       size = whole.size + 1
     }
@@ -779,10 +781,26 @@ const stray_cr = "a CR is allowed only right before a line feed"
 
 test "a CR that isn't right before a line feed makes its line bad, even a comment or a text" {
   with_server([], small_zone, () => {
-    expect_bad_file("# zone\rwww.example ipv4 192.0.2.1\r", "line 1: {stray_cr}")
-    expect_bad_file("a.example text hello\rwww.example ipv4 192.0.2.1\n", "line 1: {stray_cr}")
-    expect_bad_file(small_zone + "# note\rb.example ipv4 192.0.2.2\n", "line 3: {stray_cr}")
+    expect_bad_line("# zone\rwww.example ipv4 192.0.2.1\r", 1, stray_cr)
+    expect_bad_line("a.example text hello\rwww.example ipv4 192.0.2.1\n", 1, stray_cr)
+    expect_bad_line(small_zone + "# note\rb.example ipv4 192.0.2.2\n", 3, stray_cr)
     reload_with("a.example text hello\r\n")
     expect described(send(framed(query("a.example", 3)), "tcp")[2..]) == "hello"
+  })
+}
+
+test "wherever a CR is put, the file is served only if a line feed is next" (file: GoodFile) {
+  whole = file.first_lines(file.lines.size)
+  address_count = file.lines.count(each => each.line is :address)
+  with_server([], small_zone, () => {
+    for at in 0..=whole.size {
+      (before, after) = (whole[..at], whole[at..])
+      contents = concat([before, "\r", after])
+      if after.starts_with("\n") and not before.ends_with("\r") {
+        expect_good_file(contents, address_count)
+      } else {
+        expect_bad_line(contents, 1 + before.count(byte => byte == '\n'), stray_cr)
+      }
+    }
   })
 }
