@@ -37,7 +37,7 @@ None.
     forgets spending.
 11. Every answer comes wholly from one zone, and a reload that fails changes no answer.
 12. A reload never renews an allowance or a budget.
-13. A file with an unfinished last line is never served, at the start or by a reload.
+13. A file with an unfinished last line or a stray CR is never served, at the start or by a reload.
 
 ## Other rules
 - Two answers are identical when their bytes are the same apart from the id. A reply doesn't repeat

@@ -151,7 +151,8 @@ letters, digits, `-` and `_`, with single dots between them, and its case is ign
 
 Every line ends with a line feed, or with CR LF. A last line that doesn't is a bad line, even if
 it's a comment or only spaces, since the file may have been cut short. A file that's cut exactly
-between two lines looks like a shorter zone, and is still taken.
+between two lines looks like a shorter zone, and is still taken. A CR anywhere but right before a
+line feed makes its line bad, even in a comment or a text. Lines are numbered by their line feeds.
 
 ## The protocol
 Numbers are big-endian. Over TCP, each message follows its size in two bytes.

@@ -15,14 +15,16 @@ pub type Zone {
 // The records of one name and type, in the file's order, and the line that has the first.
 type RecordSet { line_number: Int, answer: Answer }
 
-pub table Problem | message: Literal {
-  no_ending       | "the line has no ending, so the file may have been cut short"
-  not_utf8        | "the line isn't valid UTF-8"
-  missing_field   | "expected NAME TYPE VALUE"
-  bad_name        | "a name is up to 255 letters, digits, - and _, with single dots between them"
-  unknown_type    | "the type must be ipv4, ipv6 or text"
-  bad_address     | "the value isn't an address of that type"
-  too_large       | "the records of this name and type don't fit in a reply of 4096 bytes"
+pub table Problem  | message: Literal {
+  no_ending        | "the line has no ending, so the file may have been cut short"
+  stray_cr         | "a CR is allowed only right before a line feed"
+  no_ending_but_cr | "the line has no ending, and a CR is allowed only right before a line feed"
+  not_utf8         | "the line isn't valid UTF-8"
+  missing_field    | "expected NAME TYPE VALUE"
+  bad_name         | "a name is up to 255 letters, digits, - and _, with single dots between them"
+  unknown_type     | "the type must be ipv4, ipv6 or text"
+  bad_address      | "the value isn't an address of that type"
+  too_large        | "the records of this name and type don't fit in a reply of 4096 bytes"
 }
 
 pub data BadLine { line_number: Int, problem: Problem }
@@ -35,8 +37,11 @@ type Record { name: Text, record_type: RecordType, value: List<u8> }
 
 // The ending is judged first, since a file may be cut in the middle of a character.
 fn decode_line(line: [u8]) -> Str fails Problem {
-  if line.last() != '\n' { fail :no_ending }
-  line.utf8() else fail :not_utf8
+  content = line.strip_suffix("\r\n")
+    else line.strip_suffix("\n")
+    else fail if line.has('\r') { :no_ending_but_cr } else { :no_ending }
+  if content.has('\r') { fail :stray_cr }
+  content.utf8() else fail :not_utf8
 }
 
 // Returns the first word, and all that follows the spaces after it.
