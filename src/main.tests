@@ -622,8 +622,8 @@ test "a file that can't be taken is reported with the reason, and the old zone s
   })
 }
 
-test "a server may start with a file of 0 bytes, and get its zone by a reload" {
-  with_server([], "", () => {
+test "a server may start with an empty zone, and get its records by a reload" {
+  with_server([], each("# nothing\n", "\n"), () => {
     expect over_udp("www") == "no-such-name"
     reload_with("\u{feff}" + second_zone.replace("\n", "\r\n"))
     expect over_udp("www new") == "192.0.2.2 192.0.2.7"
@@ -803,4 +803,8 @@ test "wherever a CR is put, the file is served only if a line feed is next" (fil
       }
     }
   })
+}
+
+test "a file of 0 bytes is refused" {
+  with_server([], small_zone, () => expect_bad_file("", ["the file is empty"]))
 }
