@@ -96,6 +96,8 @@ pub fn Draft.new() -> Draft { Draft {} }
 
 // Takes a line just as it is in the file, with any ending or byte order mark.
 pub fn Draft.add_line(edit self, written: [u8]) fails BadLine {
+  claim if succeeds { has_whole_lines(written) }
+
   @line_count += 1
   text = decode_line(written) catch problem { fail BadLine { line_number: @line_count, problem } }
   line = (if @line_count == 1 { text.trim_prefix(byte_order_mark) } else { text }).trim()
@@ -107,13 +109,27 @@ pub fn Draft.add_line(edit self, written: [u8]) fails BadLine {
 }
 
 pub fn Draft.finish(take self) -> Zone fails BadLine {
+  // However a file is read, one with no lines never becomes a zone.
+  claim if succeeds { old @line_count != 0 }
+
   if @first_too_large is some(line_number) { fail BadLine { line_number, problem: :too_large } }
   @so_far
 }
 
+// There's at least one byte, the last is a line feed, and one follows every CR.
+pub spec fn has_whole_lines(bytes: [u8]) -> Bool {
+  bytes.last() == '\n'
+    and every at in 0..bytes.size - 1 { bytes[at] != '\r' or bytes[at + 1] == '\n' }
+}
+
 pub fn parse(contents: [u8]) -> Zone fails BadLine {
+  claim if succeeds { has_whole_lines(contents) }
+
   var draft = Draft(), start = 0
   for at, byte in contents {
+    invariant 0 <= start <= at and (start == at or at < contents.size)
+    invariant if start == 0 { draft.line_count == 0 } else { has_whole_lines(contents[..start]) }
+
     if byte == '\n' or at == contents.size - 1 {
       draft.add_line(contents[start..at + 1])
       start = at + 1
