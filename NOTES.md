@@ -37,7 +37,8 @@ None.
     forgets spending.
 11. Every answer comes wholly from one zone, and a reload that fails changes no answer.
 12. A reload never renews an allowance or a budget.
-13. A file with an unfinished last line or a stray CR is never served, at the start or by a reload.
+13. A file with an unfinished last line, a stray CR or no bytes is never served, at the start or by a
+    reload.
 
 ## Other rules
 - Two answers are identical when their bytes are the same apart from the id. A reply doesn't repeat
@@ -91,8 +92,6 @@ None.
   after the last of them.
 - Each reload is reported in one line on standard error. A failure says why, and once a success is
   reported, every later query gets the new zone.
-- A reload refuses a file of 0 bytes, even if the server started with one, as it still may. A file
-  of only comments or blank lines is an empty zone.
 - A reload holds both zones for a while, so it also needs the two, with full tables, to fit in three
   quarters of the memory. It refuses a line, even a comment, of over 1/256 of the memory. So the
   server may start with a zone that a reload would refuse, since rule 8 outranks reloading.

@@ -154,6 +154,9 @@ it's a comment or only spaces, since the file may have been cut short. A file th
 between two lines looks like a shorter zone, and is still taken. A CR anywhere but right before a
 line feed makes its line bad, even in a comment or a text. Lines are numbered by their line feeds.
 
+A file of 0 bytes is refused, at the start as in a reload. One of only comments or blank lines is an
+empty zone.
+
 ## The protocol
 Numbers are big-endian. Over TCP, each message follows its size in two bytes.
 

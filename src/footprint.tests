@@ -45,7 +45,7 @@ test "README.md's example adds up, to the byte" {
 test "no size will do unless there's room for one count" {
   (memory, expected) =
     each((0, none), (2 * (1_048_576 + 623), none), (2 * (1_048_576 + 624), some(1)))
-  expect largest_table_size(memory, zone.parse(""), default_policy()) == expected
+  expect largest_table_size(memory, zone.parse("\n"), default_policy()) == expected
 }
 
 test "README.md's example with a budget adds up, to the byte" {
@@ -60,9 +60,9 @@ test "too many networks leave no room for a table, but only if there's a budget"
   max_networks = each(100_000_000, Int.max_value() / 1536, Int.max_value())
   (memory, expected) = each((0, none), (256 << 20, some(213_412)))
   policy = Policy { ..default_policy(), max_networks }
-  expect largest_table_size(memory, zone.parse(""), policy) == expected
+  expect largest_table_size(memory, zone.parse("\n"), policy) == expected
   with_budget = Policy { ..policy, budgets: Budgets(1) }
-  expect largest_table_size(memory, zone.parse(""), with_budget) is none
+  expect largest_table_size(memory, zone.parse("\n"), with_budget) is none
 }
 
 test "each range after the first 100 takes 1024 bytes" {
@@ -76,8 +76,8 @@ test "each range after the first 100 takes 1024 bytes" {
 
   policy = default_policy(Budgets(none, chosen))
   needed = 2 * (1_048_576 + 624 + bytes)
-  expect largest_table_size(needed, zone.parse(""), policy) == 1
-  expect largest_table_size(needed - 1, zone.parse(""), policy) is none
+  expect largest_table_size(needed, zone.parse("\n"), policy) == 1
+  expect largest_table_size(needed - 1, zone.parse("\n"), policy) is none
 }
 
 test "a reload has room for what could start, if both zones fit in three quarters of the memory" {

@@ -10,7 +10,6 @@ import ./served { Served }
 import ./zone { Draft, Zone }
 
 table Refusal | message: Literal {
-  empty       | "the file is 0 bytes long, so it may still be being written"
   no_room     | "the new zone doesn't fit in memory, with the old one and full tables"
   stopping    | "the server is stopping"
 }
@@ -34,7 +33,6 @@ fn read_lines(file: io.File, memory: Int, room: Int) -> Zone {
     if not tasks.yield_now() { fail Refusal.stopping }
   }
 
-  if size == 0 { fail Refusal.empty }
   draft.finish()
 }
 

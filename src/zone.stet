@@ -33,6 +33,14 @@ BadLine is Shown {
   fn text(self) -> LogLine { "line {@line_number}: {@problem.message}" }
 }
 
+pub data EmptyFile {}
+
+EmptyFile is Shown {
+  fn text(self) -> LogLine {
+    "the file is empty (0 bytes long), so it may still be being written"
+  }
+}
+
 type Record { name: Text, record_type: RecordType, value: List<u8> }
 
 // The ending is judged first, since a file may be cut in the middle of a character.
@@ -108,10 +116,11 @@ pub fn Draft.add_line(edit self, written: [u8]) fails BadLine {
   }
 }
 
-pub fn Draft.finish(take self) -> Zone fails BadLine {
+pub fn Draft.finish(take self) -> Zone fails BadLine | EmptyFile {
   // However a file is read, one with no lines never becomes a zone.
   claim if succeeds { old @line_count != 0 }
 
+  if @line_count == 0 { fail EmptyFile {} }
   if @first_too_large is some(line_number) { fail BadLine { line_number, problem: :too_large } }
   @so_far
 }
@@ -122,7 +131,7 @@ pub spec fn has_whole_lines(bytes: [u8]) -> Bool {
     and every at in 0..bytes.size - 1 { bytes[at] != '\r' or bytes[at + 1] == '\n' }
 }
 
-pub fn parse(contents: [u8]) -> Zone fails BadLine {
+pub fn parse(contents: [u8]) -> Zone fails BadLine | EmptyFile {
   claim if succeeds { has_whole_lines(contents) }
 
   var draft = Draft(), start = 0

@@ -12,7 +12,7 @@ test "an answer has every record of its name and type, in the file's order" {
 
 expect look_up("www text hi\n", :ipv4, "www") == [2]
 expect look_up("www text hi\n", :text, "ww") == [1]
-expect look_up("", :text, "www") == [1]
+expect look_up("\n", :text, "www") == [1]
 
 expect parse("# one\nwww text\n") fails BadLine { line_number: 2, problem: :missing_field }
 expect parse("www. text hi\n") fails BadLine { line_number: 1, problem: :bad_name }
@@ -74,6 +74,11 @@ fn expected_answer(lines: [Line], name: Name, record_type: RecordType) -> List<u
 
 test "every lookup agrees with a plain search of the lines" (lines: List<Line>) {
   text = lines.map(line => line.written()).join("")
+  if lines.is_empty() {
+    expect parse(text) fails EmptyFile {}
+    return
+  }
+
   if lines.any(line => 5 + expected_answer(lines, line.name, line.record_type).size > 4096) {
     expect parse(text) fails BadLine { problem: :too_large, .. }
     return

@@ -43,7 +43,7 @@ fn check_large_zone(port: net.Port) {
 // With no limit on its memory, the process still has no more than the machine's.
 fn check_no_limit(port: net.Port) {
   options: List<Text> = ["--listen=127.0.0.1:{port}", "--table-size={Int.max_value()}"]
-  _ = offered_size("", options, "0")
+  _ = offered_size("\n", options, "0")
   check_example_starts(port, options[..1], "0")
 }
 
