@@ -808,3 +808,41 @@ test "wherever a CR is put, the file is served only if a line feed is next" (fil
 test "a file of 0 bytes is refused" {
   with_server([], small_zone, () => expect_bad_file("", ["the file is empty"]))
 }
+
+// Starts a server that's stuck in reading its zone, until the disk's fault is cleared.
+fn with_starting_server(zone_file: Str, scenario: fn(scenarios.HostProcess)) {
+  scenarios.run(main, autostart: false, files: [("zone", zone_file)], () => {
+    set_disk_fault(:stalled("zone"))
+    server = scenarios.start_command("--listen [::]:8090 --zone zone")
+    wait(1s)
+    for _ in 0..each(1, 3) { server.signal(:hup) }
+    wait(1m)
+    expect server.exit_code() is none and server.stdout().is_empty()
+    scenario(server)
+  })
+}
+
+test "after a SIGHUP during the start, the server listens and then reloads" {
+  with_starting_server(first_zone, server => {
+    set_disk_fault(:ok)
+    wait(1s)
+    expect server.stdout().starts_with("listening on") and server.stderr() == "{reloaded}\n"
+    expect over_tcp("www") == "192.0.2.1"
+  })
+}
+
+test "a SIGHUP doesn't change how a start fails" {
+  with_starting_server("www mx 1\n", server => {
+    set_disk_fault(:ok)
+    expect server.wait_for_exit(1s) == 2 and server.stdout().is_empty()
+    expect server.stderr()
+      == "resolver: can't load the zone: line 1: the type must be ipv4, ipv6 or text\n"
+  })
+}
+
+test "SIGTERM ends a server that's starting, even after a SIGHUP" {
+  with_starting_server(first_zone, server => {
+    server.signal(:term)
+    expect server.wait_for_exit(1s) == 143 and server.stdout().is_empty()
+  })
+}

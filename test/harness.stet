@@ -162,11 +162,14 @@ pub fn offered_size(zone: Str, options: [Text], memory: Setting) -> Int {
   size
 }
 
-fn start_server(zone: Str, options: [Text], start: exec.Start) -> exec.Child {
+fn launch_server(zone: Str, options: [Text], start: exec.Start) -> exec.Child {
   :started(server) =
     exec.start(server_command(zone, options), start) else panic("the server didn't start")
-  check(Exec.stream(server, :output)?.next() is not none, "the server starts")
   server
+}
+
+fn wait_until_listening(server: exec.Child) {
+  check(Exec.stream(server, :output)?.next() is not none, "the server starts")
 }
 
 fn stop_server(server: exec.Child) {
@@ -182,7 +185,8 @@ pub fn with_server<E>(
   checks: fn() fails E,
 ) {
   start = exec.Start { output: :pipe, error: :inherit, limits, settings: variables }
-  server = start_server(zone, options, start)
+  server = launch_server(zone, options, start)
+  wait_until_listening(server)
   checks()
   stop_server(server)
 }
@@ -196,11 +200,25 @@ pub fn Server.new(
   limits: List<exec.ResourceLimit> = [],
   variables: List<exec.EnvVar> = [],
 ) -> Server {
+  server = Server.launch(zone, options, limits, variables)
+  server.wait_until_listening()
+  server
+}
+
+// Returns at once, while the server is still starting.
+pub fn Server.launch(
+  zone: Str,
+  options: [Text],
+  limits: List<exec.ResourceLimit> = [],
+  variables: List<exec.EnvVar> = [],
+) -> Server {
   start = exec.Start { output: :pipe, error: :pipe, limits, settings: variables }
-  child = start_server(zone, options, start)
+  child = launch_server(zone, options, start)
   log = Exec.stream(child, :error) else panic("the log is a pipe")
   Server { child, log, lines: LineReader(4096) }
 }
+
+pub fn Server.wait_until_listening(self) { wait_until_listening(@child) }
 
 pub fn Server.send_sighup(self) {
   check(Exec.signal(@child, :hup, false) is :done, "SIGHUP is sent")
@@ -211,10 +229,15 @@ fn Server.bytes_read(self) -> Int {
   io.read_text("/proc/{pid}/io").words().get(1)?.to_int() else panic("Linux counts what's read")
 }
 
-// Sends SIGHUP, and returns once the server has read the first 100 KB of a large file.
+// Sends SIGHUP, and returns once the server is reading a large file.
 pub fn Server.begin_reload(self) {
   earlier = @bytes_read()
   @send_sighup()
+  @wait_until_reading(earlier)
+}
+
+// Returns once the server has read 100 KB more than `earlier`.
+pub fn Server.wait_until_reading(self, earlier: Int = 0) {
   deadline = Clock.monotonic() + 20s
   while @bytes_read() - earlier < 100_000 {
     check(Clock.monotonic() < deadline, "the server reads the file")
