@@ -87,7 +87,10 @@ claim before net.listen_udp {
 
 claim before listener.serve { net.listen_udp called }
 
-// SIGHUP is caught before the server says that it's listening.
+// SIGHUP is caught before the server reads its options or any file, or says that it's listening.
+claim before cli.read { net.Reload.wait called }
+claim before Fs.read { net.Reload.wait called }
+claim before Disk.open { net.Reload.wait called }
 claim before listener.serve { net.Reload.wait called }
 
 // No other table or ledger is ever made.
