@@ -39,6 +39,7 @@ None.
 12. A reload never renews an allowance or a budget.
 13. A file with an unfinished last line, a stray CR or no bytes is never served, at the start or by a
     reload.
+14. Once the server has begun to read its zone, SIGHUP never ends it.
 
 ## Other rules
 - Two answers are identical when their bytes are the same apart from the id. A reply doesn't repeat
@@ -87,9 +88,9 @@ None.
   two for each MB. A client that's turned away sees its connection closed, with no reply.
 - A zone file is UTF-8, and may begin with a byte order mark. Spaces at the ends of a text are
   dropped, and a text can't be empty. A file of only that mark has an unfinished line.
-- From `listening on`, SIGHUP reloads the zone file, and nothing else does. Queries are answered
-  meanwhile, and connections stay open. Signals may share a reload, but the file is always read
-  after the last of them.
+- SIGHUP reloads the zone file, and nothing else does. Queries are answered meanwhile, and
+  connections stay open. Signals may share a reload, but the file is always read after the last of
+  them.
 - Each reload is reported in one line on standard error. A failure says why, and once a success is
   reported, every later query gets the new zone.
 - A reload holds both zones for a while, so it also needs the two, with full tables, to fit in three

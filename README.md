@@ -61,7 +61,9 @@ After the first, every query gets the new zone, over UDP and TCP. Until then, qu
 from the old one. Connections stay open, the options stay as they were, and counts and spending
 carry on, so a forger gains no new allowance for an answer that hasn't changed, and no new budget.
 
-- **Wait for `listening on`** before you send SIGHUP, since an earlier one may end the server.
+- **You can signal a server that's still starting.** It starts as usual, and reloads after
+  `listening on`. Only the instant of launch isn't covered: until the program's first step, which
+  comes before it reads its options or its zone, SIGHUP still ends it.
 - **After a failure, mend the file and send SIGHUP again.** The server keeps the old zone until
   then, but a restart would read the file as it is. It refuses a file that's missing, unreadable,
   not UTF-8 or 0 bytes long, that has a bad line, or that's

@@ -126,6 +126,7 @@ claim never uses stream.answer_queries except [stream.serve_client]
 // The exit code is 2 for a bad option or zone file at the start, or a table that doesn't fit, and 1
 // for any other failure.
 fn main() -> u8 {
+  reload.catch_sighup()
   options = cli.read<Options>("resolver") catch e { return cli.report(e) }
   address = options.listen
   if address.port == 0 {
@@ -144,7 +145,6 @@ fn main() -> u8 {
     return io.report(2, "resolver: {reason}")
   }
 
-  reload.catch_sighup()
   socket = net.listen_udp(address.host, address.port)
   with Served = served.Holder(records),
       stream.Slots = Shares(stream.options.effective_max_connections()) {

@@ -825,8 +825,9 @@ fn with_starting_server(zone_file: Str, scenario: fn(scenarios.HostProcess)) {
 test "after a SIGHUP during the start, the server listens and then reloads" {
   with_starting_server(first_zone, server => {
     set_disk_fault(:ok)
-    wait(1s)
-    expect server.stdout().starts_with("listening on") and server.stderr() == "{reloaded}\n"
+    scenarios.wait_for(10s, () => server.stdout().starts_with("listening on"))
+    wait(100ms)
+    expect server.stderr() == "{reloaded}\n"
     expect over_tcp("www") == "192.0.2.1"
   })
 }
