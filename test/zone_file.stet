@@ -1,4 +1,5 @@
 // Signals the built server and changes its zone file while it's reading a million names.
+import file_details
 import io
 import net
 import ./harness { Server, check, framed }
@@ -10,6 +11,10 @@ const small_reply: List<u8> = ['R', 0, 0, 0, 7, 0, 0, 4, 192, 0, 2, 123]
 fn large_zone(number: u8) -> Text {
   others = List.filled_by(1_000_000, n => "n{n} ipv4 192.0.2.9\n").join("")
   "www.example ipv4 192.0.2.{number}\n{others}www.example ipv4 198.51.100.{number}\n"
+}
+
+fn large_reply(number: u8) -> List<u8> {
+  ['R', 0, 0, 0, 7, 0, 0, 4, 192, 0, 2, number, 0, 4, 198, 51, 100, number]
 }
 
 fn options(port: net.Port) -> List<Text> { ["--listen=127.0.0.1:{port}"] }
@@ -37,7 +42,40 @@ fn check_sighup_during_start(port: net.Port) {
   server.stop()
 }
 
+fn overwrite_keeping_time(zone: Str) {
+  file = io.open_to_write("zone", durable: false)
+  modified = file.stat().modified
+  file.write_at(0, zone)
+  file_details.set_metadata(file, modified: modified)
+}
+
+fn check_write_during_reload(port: net.Port) {
+  second = large_zone(2)
+  var server = Server(large_zone(1), options(port))
+  server.begin_reload()
+  overwrite_keeping_time(second)
+  _ = server.next_report()
+  check([large_reply(1), large_reply(2)].has(ask(port)), "an answer is from one zone")
+  server.send_sighup()
+  check(server.next_report() == harness.reloaded, "the file is taken once it's left alone")
+  check(ask(port) == large_reply(2), "the new zone is served")
+  server.stop()
+}
+
+fn check_rename_during_reload(port: net.Port) {
+  var server = Server(small_zone, options(port))
+  io.save("zone", large_zone(1), durable: false)
+  io.save("next", large_zone(2), durable: false)
+  server.begin_reload()
+  io.rename("next", "zone", durable: false)
+  check(server.next_report() == harness.reloaded, "a rename isn't a failure")
+  check(ask(port) == large_reply(1), "the file that was opened is served")
+  server.stop()
+}
+
 fn main() {
   port = harness.free_port()
   check_sighup_during_start(port)
+  check_write_during_reload(port)
+  check_rename_during_reload(port)
 }
