@@ -1,3 +1,4 @@
+import file_details
 import system { FakeDisk }
 import ./wire { Query }
 
@@ -12,23 +13,79 @@ fn letter_of(zone: Zone, name: Str) -> Text {
   zone.answer(Query { id: 0, record_type: :text, name }).bytes[3..].utf8_lossy()
 }
 
-// Returns the two letters that are read, if the file is rewritten in place after `delay`.
-fn read_during_write(delay: Duration) -> Text {
+// What's done to a file that has version a. The first four leave it with version b.
+type Change =
+  | write
+  | write_keeping_time
+  | slow_write_keeping_time
+  | write_through_mapping
+  | write_and_undo
+  | rename_over
+  | link_and_rename_over
+  | chmod
+
+fn write_keeping_time(at: Int, bytes: [u8]) {
+  file = io.open_to_write("zone", durable: false)
+  modified = file.stat().modified
+  file.write_at(at, bytes)
+  file_details.set_metadata(file, modified: modified)
+}
+
+fn Change.make(self) {
+  next = version("b")
+  match self {
+    :write => io.open_to_write("zone", durable: false).write_at(0, next)
+    :write_keeping_time => write_keeping_time(0, next)
+    :slow_write_keeping_time => for at in 0..next.size by 5000 {
+      write_keeping_time(at, next.bytes[at..].first_items(5000))
+      _ = tasks.sleep(2ms)
+    }
+    :write_through_mapping => Fs.files["zone"] = copy next.bytes  // It moves none of the times.
+    :write_and_undo => {
+      write_keeping_time(0, next)
+      _ = tasks.sleep(5ms)
+      write_keeping_time(0, version("a"))
+    }
+    :rename_over => io.save("zone", next, durable: false)
+    :link_and_rename_over => {
+      file_details.make_hard_link("zone", "backup")
+      _ = tasks.sleep(5ms)
+      io.save("zone", next, durable: false)
+      io.remove("backup")
+    }
+    :chmod => file_details.chmod("zone", 0o644)
+  }
+}
+
+fn read_as_reload() -> Zone { read_zone("zone", memory: 1 << 30, room: 1 << 20) }
+
+// Returns the two letters that are read from 150 ms on, if the change begins after `delay`.
+fn read_during(change: Change, delay: Duration) -> Text {
   io.save("zone", version("a"))
   (read, _) = tasks.all(
     () => {
-      zone = read_zone("zone", memory: 1 << 30, room: 1 << 20) catch _ { return "refused" }
+      _ = tasks.sleep(150ms)
+      zone = read_as_reload() catch _ { return "refused" }
       letter_of(zone, "first") + letter_of(zone, "last")
     },
     () => {
       _ = tasks.sleep(delay)
-      io.open_to_write("zone", durable: false).write_at(0, version("b"))
+      change.make()
     },
   )
   read
 }
 
-test "a file that's written during a reload is never taken as a mix of two zones" {
-  expect Set.of(List.filled_by(60, n => read_during_write(1ms * n)))
-    == Set.of<Text>(["bb", "refused", "aa"])
+test "whenever a file is changed, one version is read whole, or else a write is refused" {
+  change = each(Change.all)
+  expected: List<Text> = match change {
+    :write | :write_keeping_time | :slow_write_keeping_time | :write_through_mapping => {
+      ["aa", "bb", "refused"]
+    }
+    :write_and_undo => ["aa", "refused"]
+    :rename_over | :link_and_rename_over => ["aa", "bb"]
+    :chmod => ["aa"]
+  }
+
+  expect Set.of(List.filled_by(250, n => read_during(change, 1ms * n))) == Set.of(expected)
 }
