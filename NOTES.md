@@ -35,7 +35,8 @@ None.
     The one exception is spending that's forgotten: by a restart, or because the network was the
     least recent of `--budget-networks` when one more had to be remembered. Forgetting a count never
     forgets spending.
-11. Every answer comes wholly from one zone, and a reload that fails changes no answer.
+11. Every answer comes wholly from one zone, and a reload that fails changes no answer. A file that
+    stays half written for the whole of a read counts as one zone.
 12. A reload never renews an allowance or a budget.
 13. A file with an unfinished last line, a stray CR or no bytes is never served, at the start or by a
     reload.
@@ -96,6 +97,10 @@ None.
 - A reload holds both zones for a while, so it also needs the two, with full tables, to fit in three
   quarters of the memory. It refuses a line, even a comment, of over 1/256 of the memory. So the
   server may start with a zone that a reload would refuse, since rule 8 outranks reloading.
-- A reload refuses a file that's written while it's being read, and one that isn't a regular file,
-  such as a pipe. It doesn't try again until the next SIGHUP.
+- A file that's written while it's being read is refused, or else one version of it is served whole,
+  at the start as in a reload. README.md says which writes can't be noticed.
+- If only a file's status changes during a read, as by a rename, a link or a chmod, the same file is
+  read again. It's refused if that happens in three reads running, since a write can look the same.
+- A reload refuses a file that isn't a regular one, such as a pipe. After any refusal, it doesn't
+  try again until the next SIGHUP.
 - The limit can't be 0, and nor can the port.

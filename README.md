@@ -68,9 +68,15 @@ carry on, so a forger gains no new allowance for an answer that hasn't changed, 
   then, but a restart would read the file as it is. It refuses a file that's missing, unreadable,
   not UTF-8 or 0 bytes long, that has a bad line, or that's
   [too large](#how-much-memory-it-needs). To empty the zone, leave a comment in the file.
-- **If you edit in place, finish writing before you signal.** The server refuses a file whose size
-  or time changes while it's being read. But it can't tell a half-written file from a shorter zone,
-  if the writer has paused. A rename has no such risk.
+- **If you edit in place, finish writing before you signal.** If a file is written while it's
+  being read, at the start or in a reload, the server refuses it or serves one version whole,
+  whatever its size and time are afterwards. To tell, it reads the file twice and compares the
+  bytes, and watches the time of its last status change (ctime), which a writer can't put back.
+  Renaming another file over it meanwhile isn't a failure, and has none of the risks below.
+- **Some writes can't be noticed.** If the writer is paused for the whole of a read, the server takes
+  the file as it stands, which may be a shorter zone or parts of two. So it does if a write moves
+  none of the file's times and both readings find the same bytes. That can happen with a memory
+  mapping, one long write that was already under way, or a disk whose times are coarse or cached.
 - **Signals that come close together may share one reload,** and one report. The file is always read
   after the last of them.
 

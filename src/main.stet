@@ -10,6 +10,7 @@ import ./footprint
 import ./ledger { NetworkCount }
 import ./limiter { Limiter, Policy, TableSize }
 import ./network { Ipv4Prefix, Ipv6Prefix, Prefixes }
+import ./one_version
 import ./reload
 import ./served { Served }
 import ./shares { Shares }
@@ -89,9 +90,11 @@ claim before listener.serve { net.listen_udp called }
 
 // SIGHUP is caught before the server reads its options or any file, or says that it's listening.
 claim before cli.read { net.Reload.wait called }
-claim before Fs.read { net.Reload.wait called }
 claim before Disk.open { net.Reload.wait called }
 claim before listener.serve { net.Reload.wait called }
+
+// Files are read only by the two functions that check for a write meanwhile.
+claim never uses files except [one_version.read_bytes, reload.read_zone]
 
 // No other table or ledger is ever made.
 claim before Limiter.new(policy, _) {
@@ -134,7 +137,7 @@ fn main() -> u8 {
   }
 
   zone_path = options.zone.path()
-  records = zone.parse(io.read(zone_path)) catch e {
+  records = zone.parse(one_version.read_bytes(zone_path)) catch e {
     return io.report(2, "resolver: can't load the zone: {e}")
   }
 

@@ -4,8 +4,10 @@ import io
 import net { Reload }
 import streams { LineReader }
 import tasks
+import xxh { Xxh64 }
 import ./footprint
 import ./limiter { Policy }
+import ./one_version
 import ./served { Served }
 import ./zone { Draft, Zone }
 
@@ -19,7 +21,7 @@ Refusal is Shown {
 }
 
 // It stops as soon as the zone is over `room`, so no file can use up the memory.
-fn read_lines(file: io.File, memory: Int, room: Int) -> Zone {
+fn read_lines(file: io.File, edit hash: Xxh64, memory: Int, room: Int) -> Zone {
   claim if succeeds and room >= 0 { footprint.zone_bytes(result) <= room }
 
   size = file.size()
@@ -28,6 +30,7 @@ fn read_lines(file: io.File, memory: Int, room: Int) -> Zone {
     invariant room < 0 or footprint.zone_bytes(draft.so_far) <= room
 
     if lines.at > size { fail file.error(:changed) }  // Or a writer could keep this going.
+    hash.add(lines.line_with_ending())
     draft.add_line(lines.line_with_ending())
     if footprint.zone_bytes(draft.so_far) > room { fail Refusal.no_room }
     if not tasks.yield_now() { fail Refusal.stopping }
@@ -42,7 +45,7 @@ fn read_zone(path: Path, memory: Int, room: Int) -> Zone {
 
   cores.without_blocking(() => {
     file = io.open(path)
-    file.fail_if_changed(() => read_lines(file, memory, room))
+    one_version.read(file, (edit hash) => read_lines(file, edit hash, memory, room))
   })
 }
 

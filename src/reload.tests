@@ -57,16 +57,24 @@ fn Change.make(self) {
   }
 }
 
-fn read_as_reload() -> Zone { read_zone("zone", memory: 1 << 30, room: 1 << 20) }
+type Occasion = start | reload
+
+// The start has the core to itself, so it's made to let the change take its turns.
+fn Occasion.read(self) -> Zone {
+  match self {
+    :start => zone.parse(cores.without_blocking(() => one_version.read_bytes("zone")))
+    :reload => read_zone("zone", memory: 1 << 30, room: 1 << 20)
+  }
+}
 
 // Returns the two letters that are read from 150 ms on, if the change begins after `delay`.
-fn read_during(change: Change, delay: Duration) -> Text {
+fn read_during(occasion: Occasion, change: Change, delay: Duration) -> Text {
   io.save("zone", version("a"))
   (read, _) = tasks.all(
     () => {
       _ = tasks.sleep(150ms)
-      zone = read_as_reload() catch _ { return "refused" }
-      letter_of(zone, "first") + letter_of(zone, "last")
+      records = occasion.read() catch _ { return "refused" }
+      letter_of(records, "first") + letter_of(records, "last")
     },
     () => {
       _ = tasks.sleep(delay)
@@ -77,6 +85,7 @@ fn read_during(change: Change, delay: Duration) -> Text {
 }
 
 test "whenever a file is changed, one version is read whole, or else a write is refused" {
+  occasion = each(Occasion.all)
   change = each(Change.all)
   expected: List<Text> = match change {
     :write | :write_keeping_time | :slow_write_keeping_time | :write_through_mapping => {
@@ -87,5 +96,6 @@ test "whenever a file is changed, one version is read whole, or else a write is 
     :chmod => ["aa"]
   }
 
-  expect Set.of(List.filled_by(250, n => read_during(change, 1ms * n))) == Set.of(expected)
+  expect Set.of(List.filled_by(250, n => read_during(occasion, change, 1ms * n)))
+    == Set.of(expected)
 }

@@ -133,12 +133,15 @@ pub fn memory_limit(size: Setting) -> List<exec.EnvVar> {
   [exec.EnvVar { name: "STET_MEMORY", value: size }]
 }
 
+pub fn command(arguments: List<Text>) -> exec.Command {
+  exec.any_program(Env.get("PROGRAM") else panic("PROGRAM isn't set"), arguments)
+}
+
 fn server_command(zone: Str, options: [Text]) -> exec.Command {
-  program = Env.get("PROGRAM") else panic("PROGRAM isn't set")
   io.save("zone", zone)
   var arguments: List<Text> = ["--zone=zone"]
   arguments.extend(options)
-  exec.any_program(program, arguments)
+  command(arguments)
 }
 
 // Returns what a server that refuses to start says on standard error.
@@ -168,11 +171,11 @@ fn launch_server(zone: Str, options: [Text], start: exec.Start) -> exec.Child {
   server
 }
 
-fn wait_until_listening(server: exec.Child) {
+pub fn wait_until_listening(server: exec.Child) {
   check(Exec.stream(server, :output)?.next() is not none, "the server starts")
 }
 
-fn stop_server(server: exec.Child) {
+pub fn stop_server(server: exec.Child) {
   check(exec.stop(server, :term, 10s) is :exited(0), "the server stops cleanly")
 }
 

@@ -1,4 +1,6 @@
-// Signals the built server and changes its zone file while it's reading a million names.
+// Signals the built server and changes its zone file while it's reading a million names, and
+// gives it a zone through a pipe.
+import exec
 import file_details
 import io
 import net
@@ -73,9 +75,22 @@ fn check_rename_during_reload(port: net.Port) {
   server.stop()
 }
 
+fn check_pipe(port: net.Port) {
+  start = exec.Start { input: :pipe, output: :pipe, input_permit: exec.any_input() }
+  :started(server) = exec.start(harness.command(options(port) + ["--zone=/dev/stdin"]), start)
+    else panic("the server didn't start")
+  pipe = Exec.stream(server, :input) else panic("the input is a pipe")
+  pipe.add(small_zone)
+  Net.close(pipe)
+  harness.wait_until_listening(server)
+  check(ask(port) == small_reply, "a zone from a pipe is served")
+  harness.stop_server(server)
+}
+
 fn main() {
   port = harness.free_port()
   check_sighup_during_start(port)
   check_write_during_reload(port)
   check_rename_during_reload(port)
+  check_pipe(port)
 }
