@@ -135,14 +135,13 @@ pub fn parse(contents: [u8]) -> Zone fails BadLine | EmptyFile {
   claim if succeeds { has_whole_lines(contents) }
 
   var draft = Draft(), start = 0
-  for at, byte in contents {
-    invariant 0 <= start <= at and (start == at or at < contents.size)
+  while start < contents.size {
+    invariant 0 <= start <= contents.size
     invariant if start == 0 { draft.line_count == 0 } else { has_whole_lines(contents[..start]) }
 
-    if byte == '\n' or at == contents.size - 1 {
-      draft.add_line(contents[start..at + 1])
-      start = at + 1
-    }
+    end = if contents[start..].find('\n') is some(at) { start + at + 1 } else { contents.size }
+    draft.add_line(contents[start..end])
+    start = end
   }
 
   draft.finish()
