@@ -19,8 +19,8 @@ None.
 4. A truncated reply carries no records, and is never larger than the query that it answers.
 5. The table of counts never holds more than its configured number of entries.
 6. A real client can always get its whole answer over a stream, whatever is forged in its name.
-   It may have to try again while two or more networks hold every slot, or while busy clients hold
-   its own network's share.
+   It may have to try again while two or more networks hold every slot, while busy clients hold its
+   own network's share, or while connections come faster than the server can accept them.
 7. No datagram stops the server, and one that isn't a query gets no reply.
 8. Once the server has started, no run of datagrams can use up its memory or take the stream away.
    It starts only if the zone and a full table, with every count at its largest, fit in half of the
@@ -29,7 +29,9 @@ None.
    takes a zone only if that fits in the same way, and no reload can use up the memory or take a
    stream away either.
 9. No network ever holds more than its share of the stream slots, which is half, rounded down, but
-   at least one. So one network alone can't keep a client of another from its answer.
+   at least one. So one network alone can't keep a client of another from its answer by holding
+   slots. But connections that come faster than the server can accept them may delay other networks,
+   even if they're all from one address.
 10. In any one window, a network that has a budget is never sent more bytes over UDP than its
     queries held plus its budget, whatever names are asked and however small the table of counts is.
     The one exception is spending that's forgotten: by a restart, or because the network was the

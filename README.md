@@ -150,7 +150,8 @@ network over that share is closed with no reply. But one of the network's that h
 or reading makes way for it within about 10 s.
 
 Two or more networks together can still hold every slot, and busy clients can use up their own
-network's share, for as long as they keep asking.
+network's share, for as long as they keep asking. And connections that come faster than the server
+can accept them, even from one address, may delay those of other networks until they time out.
 
 ## The zone file
 Each line is `NAME TYPE VALUE`, as in [example.zone](example.zone), or is blank, or begins with `#`.
@@ -269,7 +270,7 @@ Only tested:
   within about 10 s when every slot is held by clients that have stopped asking or are blocked by
   unread answers.
 - That the share is worked out from the real number of slots, that each connection's silence and
-  ending are noted, and so that one network can't keep another off the stream.
+  ending are noted, and so that one network can't keep another off the stream by holding slots.
 - That a full table of the largest size, and a budget's networks, leave the streams their memory,
   and that a server with room starts. The reckoning's figures come from measuring the built program
   by hand.
