@@ -73,15 +73,16 @@ carry on, so a forger gains no new allowance for an answer that hasn't changed, 
   whatever its size and time are afterwards. To tell, it reads the file twice and compares the
   bytes, and watches the time of its last status change (ctime), which a writer can't put back.
   Renaming another file over it meanwhile isn't a failure, and has none of the risks below.
-- **Some writes can't be noticed.** If the writer is paused for the whole of a read, the server takes
-  the file as it stands, which may be a shorter zone or parts of two. So it does if a write moves
-  none of the file's times and both readings find the same bytes. That can happen with a memory
-  mapping, one long write that was already under way, or a disk whose times are coarse or cached.
+- **Some writes can't be noticed.** If the writer is paused for the whole of a read, the server
+  takes the file as it stands, which may be a shorter zone or parts of two. The same goes for a
+  write that moves none of the file's times, if both readings find the same bytes. Times may stand
+  still for a memory mapping, for one long write that was already under way, or on a disk whose
+  times are coarse or cached.
 - **Signals that come close together may share one reload,** and one report. The file is always read
   after the last of them.
 
-On one machine, a zone of 2,000,000 names took a little over 1 s to reload, and no answer was held
-up by more than about 0.1 s.
+On one machine, a zone of 2,000,000 names took about 1.5 s to reload, and no answer was held up by
+more than about 0.1 s.
 
 ## Choosing a budget
 The limit doesn't stop a forger who goes round the zone's names, but a budget does. A reply's
@@ -209,6 +210,13 @@ Proved of the budgets, for as long as a network's spending is remembered:
   query leaves every other network's spending as it was, whatever it does to the counts, except that
   one may be forgotten when there's no room for a new one.
 
+Proved of the zone file:
+- The bytes that are read at the start become a zone only if there's at least one, the last is a
+  line feed, and a line feed follows every CR. A reload goes a line at a time. It takes a line only
+  if the same is so of that, and never makes a zone of no lines. That it goes through all of the
+  file's lines is only tested.
+- The server has begun to catch SIGHUP before it reads its options or opens the file.
+
 Proved of reloading:
 - Each answer, over UDP or TCP, is looked up in one zone, which is the one that's being served once
   its query has arrived.
@@ -259,10 +267,14 @@ The proofs stop at the sockets, and don't cover the time or the memory that's re
 Only tested:
 - Reading the options and their defaults, and that the limits and budgets use those values. That
   includes reading the ranges and refusing bad ones, and the figures 4096 and 4097 above.
-- Reading the zone file, finding the right records, and laying them out in an answer.
+- The rest of reading the zone file, including that a good one is taken and which line a refusal
+  names. Also finding the right records, and laying them out in an answer.
+- That a file which is written during a read is refused or served as one version, and that a rename
+  over it isn't a failure. The two readings are compared by a 64-bit hash, which is trusted to
+  differ.
 - Which files a reload refuses, that it takes the others, and what its report says. Also that
-  queries are answered meanwhile, that connections stay open, and that a SIGHUP right after
-  `listening on` is caught.
+  queries are answered meanwhile, that connections stay open, and that a SIGHUP during the start
+  gets its reload.
 - That the count which a full table forgets is the one that was least recently asked for, and
   that the network which is forgotten is the one that asked least recently.
 - That an IPv4 client of an IPv6 socket counts as IPv4.
@@ -283,4 +295,5 @@ The tests compare the limiter, the budgets and the zone with plain models, and r
 on a simulated network. The scripts in test/ try the built program on real sockets: under a flood
 (run.stet), over IPv6 (ipv6.stet), with every stream slot taken (slots.stet), with one network
 after them all (share.stet), with a busy core (busy.stet), with signals that race with queries and
-writes (reload.stet), and with little memory and full tables (table.stet and memory.stet).
+writes (reload.stet), with a large zone that's changed as it's read (zone_file.stet), and with
+little memory and full tables (table.stet and memory.stet).

@@ -1,4 +1,6 @@
 # Reviews
+These describe the program as it was. Gaps 2, 7, 11, 13 and 14 have since been mended, apart from
+the cases that README.md names, and NOTES.md now allows for 10.
 
 ## 2027-01-07, at 41d849e
 **No bug found.** All of this was tried on the built program, over loopback.
