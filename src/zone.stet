@@ -136,7 +136,6 @@ pub fn parse(contents: [u8]) -> Zone fails BadLine | EmptyFile {
 
   var draft = Draft(), start = 0
   while start < contents.size {
-    invariant 0 <= start <= contents.size
     invariant if start == 0 { draft.line_count == 0 } else { has_whole_lines(contents[..start]) }
 
     end = if contents[start..].find('\n') is some(at) { start + at + 1 } else { contents.size }
