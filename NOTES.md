@@ -40,8 +40,8 @@ None.
 11. Every answer comes wholly from one zone, and a reload that fails changes no answer. A file that
     stays half written for the whole of a read counts as one zone.
 12. A reload never renews an allowance or a budget.
-13. A file with an unfinished last line, a stray CR or no bytes is never served, at the start or by a
-    reload.
+13. A file with an unfinished last line, a stray CR or no bytes is never served, at the start or by
+    a reload.
 14. Once the server has begun to read its zone, SIGHUP never ends it.
 
 ## Other rules
