@@ -1,62 +1,26 @@
 // These tests run the real main on a simulated network and clock.
-import fake_net
 import tasks
 import unix { Machine }
 import server/scenarios {
-  wait, checkpoint, move_clock, reload_config, remove_file, run_command, send_sigterm,
-  set_disk_fault, udp_connect_to, write_bytes, write_file,
+  wait, checkpoint, move_clock, reload_config, remove_file, send_sigterm, set_disk_fault,
+  udp_connect_to, write_bytes, write_file,
+}
+import ./scenes {
+  ask_from, described, framed, ipv4_code, launch, no_such_name_reply, over_tcp, over_udp, query,
+  run_to_exit, send, set_memory, text_code, truncated_reply, with_machine, with_server, www_reply,
 }
 
 with scenarios
 
-const zone_text = "www ipv4 192.0.2.1\nmail ipv4 192.0.2.2\n"
-const www_reply: List<u8> = ['R', 0, 0, 0, 7, 0, 0, 4, 192, 0, 2, 1]
-const no_such_name_reply: List<u8> = ['R', 0, 0, 0, 7, 1]
-const truncated_reply: List<u8> = ['R', 0, 0, 0, 7, 3]
-
-fn with_server(options: [Str], zone_file: Str = zone_text, scenario: fn()) {
-  var settings: List<Str> = ["--listen", "[::]:8090", "--zone", "zone"]
-  settings.extend(options)
-  scenarios.run(main, settings: settings, files: [("zone", zone_file)], () => {
-    udp_connect_to("udp", 8090)
-    scenario()
-  })
-}
-
-fn query(name: Str, type_code: u8 = 1) -> List<u8> { concat([['Q', 0, 0, 0, 7, type_code], name]) }
-
-// Returns the reply, which is empty if there's none.
-fn send(packet: [u8], client: Str = "udp") -> List<u8> {
-  write_bytes(client, packet, 100ms).bytes()
-}
-
-// Sends `packet` from each address in turn. Returns all that the server sends, with the
-// address that it's for, since the simulated network delivers nothing to a forged one.
-fn ask_from(addresses: [Str], packet: List<u8> = query("www")) -> List<(Text, List<u8>)> {
-  earlier_count = Udp.reply.calls.size
-  for address in addresses {
-    fake_net.at(address)
-    expect Udp.send(net.listen_udp("::", 0), "::1", 8090, packet) == :sent
-    wait(1ms)
-  }
-
-  Udp.reply.calls[earlier_count..].map(call => {
-    recipient = call.args.to.endpoint() else panic("a UDP sender has an address")
-    ("{recipient.address}", call.args.bytes)
-  })
-}
-
-fn framed(message: [u8]) -> List<u8> { concat([u16(message.size).be_bytes(), message]) }
-
 test "a query is answered from the zone file" {
-  with_server([], () => {
+  with_server("", () => {
     expect send(query("www")) == www_reply
     expect send(query("ftp")) == no_such_name_reply
   })
 }
 
 test "a datagram that isn't a query gets no reply, and the server carries on" {
-  with_server([], () => {
+  with_server("", () => {
     expect send(www_reply).is_empty()
     expect send("Q").is_empty()
     expect send(query("a".repeat(256))).is_empty()
@@ -65,11 +29,12 @@ test "a datagram that isn't a query gets no reply, and the server carries on" {
 }
 
 test "a bad zone file stops the server from starting, and its line is named" {
-  scenarios.run(main, autostart: false, files: [("zone", "www ipv4 192.0.2.1\nwww mx 1\n")], () => {
-    result = run_command("--listen 127.0.0.1:8090 --zone zone")
+  with_machine("www ipv4 192.0.2.1\nwww mx 1\n", () => {
+    result = run_to_exit()
     expect result.exit_code == 2
     expect result.stderr.contains("line 2: the type must be ipv4, ipv6 or text")
-    expect run_command("--listen 127.0.0.1:8090 --zone missing").exit_code == 2
+    remove_file("zone")
+    expect run_to_exit().exit_code == 2
   })
 }
 
@@ -96,13 +61,13 @@ test "the defaults are those in README.md" {
 }
 
 test "an option that's out of range is refused" {
-  scenarios.run(main, autostart: false, files: [("zone", zone_text)], () => {
-    expect run_command("--listen 127.0.0.1:0 --zone zone").exit_code == 2
+  with_machine(() => {
+    expect run_to_exit(port: 0).exit_code == 2
     for option in [
       "limit 0", "window 0s", "slip -1", "ipv4-prefix 33", "ipv6-prefix 129", "table-size 0",
       "budget -1", "budget 2147483648", "budget none", "budget-networks 0",
     ] {
-      result = run_command("--listen 127.0.0.1:8090 --zone zone --{option}")
+      result = run_to_exit("--{option}")
       expect result.exit_code == 2 and result.stderr.contains(option.cut(' ').0)
     }
   })
@@ -118,55 +83,54 @@ test "the server runs with the smallest and the largest of every option" {
     "--limit 2147483647 --window 8784h --slip {Int.max_value()} --ipv4-prefix 32"
       + " --ipv6-prefix 128 --table-size 20000",
   )
-  with_server(options.words().list(), () => {
+  with_server(options, () => {
     for _ in 0..2 { expect send(query("www")) == www_reply }
   })
 }
 
 test "a table that can't fit is refused before the server listens, with the size that would" {
-  scenarios.run(main, autostart: false, files: [("zone", zone_text)], () => {
+  with_machine(() => {
     (options, expected) = each(
       ("--table-size {Int.max_value()}", "--table-size can be at most 13764238"),
       ("--table-size {Int.max_value()} --limit 2147483647", "--table-size can be at most 21829"),
     )
-    result = run_command("--listen 127.0.0.1:8090 --zone zone {options}")
+    result = run_to_exit(options)
     expect result.exit_code == 2 and result.stderr.contains(expected)
     expect Udp.listen never called and not Net.listen.calls.any(call => call.args.port == 8090)
   })
 }
 
 test "with a budget, the networks have to fit too, and a refusal names --budget-networks" {
-  scenarios.run(main, autostart: false, files: [("zone", zone_text)], () => {
+  with_machine(() => {
     (options, expected) = each(
       ("--table-size 13764238", "--table-size can be at most 13739623"),
       ("--budget-networks {Int.max_value()}", "no --table-size would fit"),
     )
     budget = each("--budget 0", "--budget-for ::/0=0")
-    result = run_command("--listen 127.0.0.1:8090 --zone zone {budget} {options}")
+    result = run_to_exit("{budget} {options}")
     expect result.exit_code == 2 and result.stderr.contains(expected)
     expect result.stderr.contains("--budget-networks") and Udp.listen never called
   })
 }
 
-// The simulated process has no limit of its own, so the server asks about the machine.
 test "if the zone leaves no room for a table, the server says that no size would do" {
-  scenarios.run(main, autostart: false, files: [("zone", zone_text)], () => {
-    Machine.memory.answer_next(:ok(unix.Memory { total: 2 << 20, available: 2 << 20 }))
-    result = run_command("--listen 127.0.0.1:8090 --zone zone --table-size 1")
+  with_machine(() => {
+    set_memory(2 << 20)
+    result = run_to_exit("--table-size 1")
     expect result.exit_code == 2 and result.stderr.contains("no --table-size would fit")
   })
 }
 
 test "the server doesn't start if it can't tell how much memory there is" {
-  scenarios.run(main, autostart: false, files: [("zone", zone_text)], () => {
+  with_machine(() => {
     Machine.memory.answer_next(:failed(:denied))
-    result = run_command("--listen 127.0.0.1:8090 --zone zone")
+    result = run_to_exit()
     expect result.exit_code == 1 and result.stderr.contains("set STET_MEMORY")
   })
 }
 
 test "over the limit, that answer is dropped until the window has passed" {
-  with_server(["--limit", "2", "--window", "1m"], () => {
+  with_server("--limit 2 --window 1m", () => {
     for _ in 0..2 { expect send(query("www")) == www_reply }
     expect send(query("www")).is_empty()
     expect send(query("mail")).ends_with([192, 0, 2, 2])
@@ -177,7 +141,7 @@ test "over the limit, that answer is dropped until the window has passed" {
 
 test "every nth refused answer gets a truncated reply" {
   (ratio, expected) = each(("0", "......"), ("1", "TTTTTT"), ("2", ".T.T.T"), ("3", "..T..T"))
-  with_server(["--limit", "1", "--window", "1m", "--slip", ratio], () => {
+  with_server("--limit 1 --window 1m --slip {ratio}", () => {
     expect send(query("www")) == www_reply
     for mark in expected.bytes {
       expect send(query("www")) == if mark == 'T' { truncated_reply } else { [] }
@@ -186,7 +150,7 @@ test "every nth refused answer gets a truncated reply" {
 }
 
 test "another id, spelling, unknown name or port doesn't get around the limit" {
-  with_server(["--limit", "1", "--window", "1m"], () => {
+  with_server("--limit 1 --window 1m", () => {
     expect send(query("www")) == www_reply
     expect send(concat([['Q', 9, 9, 9, 9, 1], "WwW"])).is_empty()
     expect send(query("made-up-1")) == no_such_name_reply
@@ -196,7 +160,7 @@ test "another id, spelling, unknown name or port doesn't get around the limit" {
 }
 
 test "clients that ask at once share one allowance" {
-  with_server(["--limit", "2", "--window", "1m"], () => {
+  with_server("--limit 2 --window 1m", () => {
     for i in 0..6 { udp_connect_to("client-{i}", 8090) }
     replies = simulate(only: [], () => tasks.map_index(6, i => send(query("www"), "client-{i}")))
     expect replies.count(reply => reply == www_reply) == 2
@@ -206,14 +170,14 @@ test "clients that ask at once share one allowance" {
 }
 
 test "each reply goes once to its own sender, and only that sender's network is counted" {
-  with_server(["--limit", "1", "--window", "1m"], () => {
+  with_server("--limit 1 --window 1m", () => {
     expect ask_from(["192.0.2.1", "198.51.100.1", "192.0.2.2", "192.0.2.3"])
       == [("192.0.2.1", www_reply), ("198.51.100.1", www_reply), ("192.0.2.3", truncated_reply)]
   })
 }
 
 test "IPv6 clients are grouped by the IPv6 prefix" {
-  with_server(["--limit", "1", "--slip", "1", "--ipv6-prefix", "72"], () => {
+  with_server("--limit 1 --slip 1 --ipv6-prefix 72", () => {
     expect ask_from(["2001:db8::1", "2001:db8::ff:0:0:2", "2001:db8::100:0:0:1", "2001:db9::1"])
       == [
         ("2001:db8::1", www_reply),
@@ -226,7 +190,7 @@ test "IPv6 clients are grouped by the IPv6 prefix" {
 
 // As IPv6 addresses, these would all be in ::/56.
 test "an IPv4 client of an IPv6 socket counts as IPv4" {
-  with_server(["--limit", "1", "--slip", "1"], () => {
+  with_server("--limit 1 --slip 1", () => {
     expect ask_from(["::ffff:192.0.2.1", "::ffff:192.0.3.1", "192.0.2.2", "::1"]) == [
       ("192.0.2.1", www_reply),
       ("192.0.3.1", www_reply),
@@ -237,7 +201,7 @@ test "an IPv4 client of an IPv6 socket counts as IPv4" {
 }
 
 test "a reply that can't be sent doesn't stop the server" {
-  with_server([], () => {
+  with_server("", () => {
     Udp.reply.answer_next(each(:refused, :closed, :timed_out))
     expect send(query("www")).is_empty()
     expect send(query("www")) == www_reply
@@ -245,7 +209,7 @@ test "a reply that can't be sent doesn't stop the server" {
 }
 
 test "the window is timed from a datagram's arrival, and the date doesn't move it" {
-  with_server(["--limit", "1", "--window", "1m", "--slip", "1"], () => {
+  with_server("--limit 1 --window 1m --slip 1", () => {
     wait(50s)
     expect send(query("www")) == www_reply
     move_clock(each(-1h, 1h))
@@ -257,7 +221,7 @@ test "the window is timed from a datagram's arrival, and the date doesn't move i
 }
 
 test "a full table forgets its oldest count" {
-  with_server(["--limit", "1", "--window", "1m", "--table-size", "1"], () => {
+  with_server("--limit 1 --window 1m --table-size 1", () => {
     expect send(query("www")) == www_reply
     expect send(query("ftp")) == no_such_name_reply
     expect send(query("www")) == www_reply
@@ -265,7 +229,7 @@ test "a full table forgets its oldest count" {
 }
 
 test "a stream is neither limited nor counted" {
-  with_server(["--limit", "1", "--window", "1m"], () => {
+  with_server("--limit 1 --window 1m", () => {
     expect send(framed(query("www")), "tcp") == framed(www_reply)
     expect send(query("www")) == www_reply
     expect send(query("www")).is_empty()
@@ -275,7 +239,7 @@ test "a stream is neither limited nor counted" {
 }
 
 test "a stream's queries are answered in order, however they're split" {
-  with_server([], () => {
+  with_server("", () => {
     both = framed(query("www")) + framed(query("a".repeat(255)))
     expect send(both[..1], "tcp").is_empty()
     expect send(both[1..5], "tcp").is_empty()
@@ -284,7 +248,7 @@ test "a stream's queries are answered in order, however they're split" {
 }
 
 test "anything but a query closes a stream, after the answers that came before it" {
-  with_server([], () => {
+  with_server("", () => {
     garbage: List<u8> = each([0, 0], [1, 6], framed(www_reply))
     reply = write_bytes("tcp", framed(query("www")) + garbage, 1s)
     expect reply.bytes() == framed(www_reply) and reply.is_closed()
@@ -292,7 +256,7 @@ test "anything but a query closes a stream, after the answers that came before i
 }
 
 test "a stream that stalls holds up nobody else, and is closed" {
-  with_server([], () => {
+  with_server("", () => {
     expect send([0], "stalled").is_empty()
     expect send(query("www")) == www_reply
     expect send(framed(query("www")), "tcp") == framed(www_reply)
@@ -301,7 +265,7 @@ test "a stream that stalls holds up nobody else, and is closed" {
 }
 
 test "SIGTERM stops the server at once, even with an idle stream" {
-  with_server([], () => {
+  with_server("", () => {
     expect send(framed(query("www")), "tcp") == framed(www_reply)
     since = checkpoint()
     send_sigterm()
@@ -310,19 +274,19 @@ test "SIGTERM stops the server at once, even with an idle stream" {
 }
 
 test "the server exits with 1 if it can't listen for either protocol" {
-  scenarios.run(main, autostart: false, files: [("zone", zone_text)], () => {
+  with_machine(() => {
     if each(true, false) {
       Udp.listen.answer_next(:failed(:in_use))
     } else {
       Net.listen.answer_next(:failed(:in_use))
     }
 
-    expect run_command("--listen 127.0.0.1:8090 --zone zone").exit_code == 1
+    expect run_to_exit().exit_code == 1
   })
 }
 
 test "the server exits with 1 if its UDP socket fails, and doesn't go on with only the stream" {
-  with_server([], () => {
+  with_server("", () => {
     since = checkpoint()
     Udp.receive.answer_next(:closed)
     _ = ask_from(["192.0.2.1"])  // The server is already waiting, so it's the next call that fails.
@@ -342,59 +306,59 @@ fn text_reply(name: Str) -> List<u8> {
   concat([['R', 0, 0, 0, 7, 0], u16(text_of(name).size).be_bytes(), text_of(name)])
 }
 
-fn with_budget_server(options: Str, scenario: fn()) {
+fn budget_zone() -> Text {
   lines = (numbered_names(100) + ["mid", "big"]).map(name => "{name} text {text_of(name)}\n")
-  words = "--window 1m --slip 1 {options}"
-  with_server(words.words().list(), lines.join("") + "www.example ipv4 192.0.2.1\n", scenario)
+  lines.join("") + "www.example ipv4 192.0.2.1\n"
 }
 
 // Asks for each name in turn. Returns F for each full answer, T for each truncated reply, and a dot
 // where there's no reply.
 fn marks(names: Str, from: Str = "127.1.0.1") -> Text {
-  names.words()
-    .map(name => {
-      (packet, full) = if name == "www.example" {
-        (query(name), www_reply)
-      } else {
-        (query(name, 3), text_reply(name))
-      }
+  names.words().map(name => mark(name, from)).join("")
+}
 
-      [(recipient, reply)] = ask_from([from], packet) else return "."
-      expect from.ends_with(recipient) and (reply == full or reply == truncated_reply)
-      if reply == full { "F" } else { "T" }
-    })
-    .join("")
+fn mark(name: Str, from: Str) -> Text {
+  is_address = name == "www.example"
+  reply = over_udp(name, if is_address { ipv4_code } else { text_code }, from)
+  if reply == "nothing" { return "." }
+  if reply == "truncated" { return "T" }
+  expect reply == if is_address { "192.0.2.1" } else { text_of(name) }
+  "F"
 }
 
 test "a network's names share its budget, and its refusals slip by their own counts" {
-  with_budget_server("--budget 300 --slip 2", () => {
+  with_server("--window 1m --budget 300 --slip 2", budget_zone(), () => {
     expect marks("n00 n01 n02") == "FFF"
     expect marks("n03 n03 n03 n03 n04 n05", "127.1.0.2") == ".T.T.."
-    expect send(framed(query("n03", 3)), "tcp") == framed(text_reply("n03"))
+    expect send(framed(query("n03", text_code)), "tcp") == framed(text_reply("n03"))
     expect marks("www.example ".repeat(6), "127.1.0.2") == "FFFFF."
     expect marks("n03", "127.2.0.1") == "F"
   })
 }
 
 test "a refused large answer doesn't block a smaller one that fits" {
-  with_budget_server("--budget 250", () => expect marks("big n00 n01 n02 mid mid") == "TFFTFT")
+  with_server(
+    "--window 1m --slip 1 --budget 250",
+    budget_zone(),
+    () => expect marks("big n00 n01 n02 mid mid") == "TFFTFT",
+  )
 }
 
 test "a budget of 0 allows only the answers that have no excess" {
-  with_budget_server("--budget 0", () => {
+  with_server("--window 1m --slip 1 --budget 0", budget_zone(), () => {
     expect marks("mid www.example") == "TF"
     expect send(query("unknown")) == no_such_name_reply
   })
 }
 
 test "an answer that the limit refuses uses none of the budget" {
-  with_budget_server("--budget 300 --limit 1", () => {
+  with_server("--window 1m --slip 1 --budget 300 --limit 1", budget_zone(), () => {
     expect marks("n00 n00 n00 n00 n00 n01 n02 n03") == "FTTTTFFT"
   })
 }
 
 test "the budget's window slides, and an answer that it refuses uses none of the limit" {
-  with_budget_server("--budget 200 --limit 1 --window 2s", () => {
+  with_server("--slip 1 --budget 200 --limit 1 --window 2s", budget_zone(), () => {
     expect marks("n00") == "F"
     wait(1s)
     expect marks("n01 n02") == "FT"
@@ -404,34 +368,34 @@ test "the budget's window slides, and an answer that it refuses uses none of the
 }
 
 test "forgetting a count doesn't forget spending" {
-  with_budget_server("--budget 200 --table-size 1", () => {
+  with_server("--window 1m --slip 1 --budget 200 --table-size 1", budget_zone(), () => {
     expect marks("n00 n01 ".repeat(50)) == "FF" + "T".repeat(98)
   })
 }
 
 test "the spending of the least recent network is forgotten" {
-  with_budget_server("--budget 100 --budget-networks 2", () => {
+  with_server("--window 1m --slip 1 --budget 100 --budget-networks 2", budget_zone(), () => {
     asked = [(1, "n00"), (2, "n00"), (1, "n01"), (3, "n00"), (1, "n01"), (2, "n01")]
     expect asked.map(((network, name)) => marks(name, "127.{network}.0.1")).join("") == "FFTFTF"
   })
 }
 
 test "a stream, or a datagram that isn't a query, neither spends nor pushes spending out" {
-  with_budget_server("--budget 100 --budget-networks 1", () => {
-    expect send(framed(query("n00", 3)), "tcp") == framed(text_reply("n00"))
+  with_server("--window 1m --slip 1 --budget 100 --budget-networks 1", budget_zone(), () => {
+    expect send(framed(query("n00", text_code)), "tcp") == framed(text_reply("n00"))
     expect marks("n00", "127.0.0.1") == "F"
     expect marks("n00") == "F"
-    expect send(framed(query("n01", 3)), "tcp") == framed(text_reply("n01"))
+    expect send(framed(query("n01", text_code)), "tcp") == framed(text_reply("n01"))
     expect ask_from(["127.2.0.1"], www_reply).is_empty()
     expect marks("n01") == "T"
   })
 }
 
 test "clients that ask at once share one budget" {
-  with_budget_server("--budget 200", () => {
+  with_server("--window 1m --slip 1 --budget 200", budget_zone(), () => {
     names = numbered_names(6)
     for name in names { udp_connect_to(name, 8090) }
-    replies = simulate(only: [], () => tasks.map(names, name => send(query(name, 3), name)))
+    replies = simulate(only: [], () => tasks.map(names, name => send(query(name, text_code), name)))
     expect names.count(name => replies.has(text_reply(name))) == 2
     expect replies.count(reply => reply == truncated_reply) == 4
   })
@@ -444,7 +408,7 @@ test "each network in a range has its own budget, by the longest range" {
   )
   (budget, elsewhere) = each(("--budget 100", "FTTTTTTTTT"), ("", "FFFFFFFFFF"))
   mapping = each("", "::ffff:")
-  with_budget_server("{budget} {ranges}", () => {
+  with_server("--window 1m --slip 1 {budget} {ranges}", budget_zone(), () => {
     names = numbered_names(10).join(" ")
     expect marks(names, "{mapping}127.1.0.1") == elsewhere
     expect marks(names, "{mapping}127.8.1.1") == "FFFTTTTTTT"
@@ -455,22 +419,30 @@ test "each network in a range has its own budget, by the longest range" {
 }
 
 test "an IPv6 range holds IPv6 networks, and no IPv4 client" {
-  with_budget_server("--budget-for ::/0=100 --budget-for 2001:db8::/48=200", () => {
-    expect marks("n00", "2001:db8::1") + marks("n01 n02", "2001:db8:0:ff::1") == "FFT"
-    expect marks("n00 n01 n02", "2001:db8:0:100::1") == "FFT"
-    expect marks("n00 n01 n02", "2001:db9::1") == "FTT"
-    expect marks("n00 n01 n02", "::ffff:127.1.0.1") == "FFF"
-  })
+  with_server(
+    "--window 1m --slip 1 --budget-for ::/0=100 --budget-for 2001:db8::/48=200",
+    budget_zone(),
+    () => {
+      expect marks("n00", "2001:db8::1") + marks("n01 n02", "2001:db8:0:ff::1") == "FFT"
+      expect marks("n00 n01 n02", "2001:db8:0:100::1") == "FFT"
+      expect marks("n00 n01 n02", "2001:db9::1") == "FTT"
+      expect marks("n00 n01 n02", "::ffff:127.1.0.1") == "FFF"
+    },
+  )
 }
 
 test "a network with no budget doesn't push another's spending out" {
-  with_budget_server("--budget 100 --budget-for 127.8.0.0/16=none --budget-networks 1", () => {
-    expect marks("n00") + marks("n00", "127.8.0.1") + marks("n01") == "FFT"
-  })
+  with_server(
+    "--window 1m --slip 1 --budget 100 --budget-for 127.8.0.0/16=none --budget-networks 1",
+    budget_zone(),
+    () => {
+      expect marks("n00") + marks("n00", "127.8.0.1") + marks("n01") == "FFT"
+    },
+  )
 }
 
 test "a range that's malformed, repeated or longer than its prefix is refused" {
-  scenarios.run(main, autostart: false, files: [("zone", zone_text)], () => {
+  with_machine(() => {
     for (values, reason) in [
       ("127.8.0.0/16", "RANGE=BYTES"),
       ("127.8.7.1/24=1", "no bit set past"),
@@ -482,7 +454,7 @@ test "a range that's malformed, repeated or longer than its prefix is refused" {
       ("2001:db8::/48=1 ::/0=1 2001:DB8:0::/48=none", "given twice"),
     ] {
       options = values.words().map(value => "--budget-for {value}").join(" ")
-      result = run_command("--listen 127.0.0.1:8090 --zone zone {options}")
+      result = run_to_exit(options)
       expect result.exit_code == 2 and Udp.listen never called
       expect result.stderr.contains("--budget-for") and result.stderr.contains(reason)
     }
@@ -496,22 +468,18 @@ test "a range may be as long as its family's prefix, or hold the whole family" {
     "--budget-for 2001:db8::/56=1",
     "--budget-for 2001:db8::/48=1 --budget-for 0.0.0.0/0=none",
   )
-  with_budget_server(options, () => expect marks("n00") == "F")
+  with_server("--window 1m --slip 1 {options}", budget_zone(), () => expect marks("n00") == "F")
 }
 
-// In the two zones for the reload's tests, long.example has an excess of 90.
-const first_zone = "www.example ipv4 192.0.2.1\nsame.example ipv4 192.0.2.5\n"
-  + "old.example ipv4 192.0.2.9\nlong.example text {"x".repeat(100)}\n"
+// In the two zones for the reload's tests, long has an excess of 98.
+const first_zone =
+  "www ipv4 192.0.2.1\nsame ipv4 192.0.2.5\n" + "old ipv4 192.0.2.9\nlong text {"x".repeat(100)}\n"
 
-const second_zone = "www.example ipv4 192.0.2.2\nsame.example ipv4 192.0.2.5\n"
-  + "new.example ipv4 192.0.2.7\nlong.example text {"y".repeat(100)}\n"
+const second_zone =
+  "www ipv4 192.0.2.2\nsame ipv4 192.0.2.5\n" + "new ipv4 192.0.2.7\nlong text {"y".repeat(100)}\n"
 
 const reloaded = "resolver: reloaded the zone"
 const not_reloaded = "resolver: the reload failed, so the old zone stays: "
-
-fn with_first_zone(options: Str, scenario: fn()) {
-  with_server("--window 1m {options}".words().list(), first_zone, scenario)
-}
 
 // Writes any files, sends SIGHUP, and returns the one line that's logged.
 fn report_of_sighup(files: [(Str, [u8])] = []) -> Text {
@@ -524,35 +492,8 @@ fn report_of_sighup(files: [(Str, [u8])] = []) -> Text {
 
 fn reload_with(contents: Str) { expect report_of_sighup([("zone", contents)]) == reloaded }
 
-// Returns an address as it's written, a text, or a word for any other reply.
-fn described(reply: [u8]) -> Text {
-  if reply == no_such_name_reply { return "no-such-name" }
-  if reply == truncated_reply { return "truncated" }
-  expect reply[..6] == www_reply[..6] and reply.be16(6) == u16(reply.size - 8)
-  if reply.size == 12 {
-    reply[8..].map(part => "{part}").join(".")
-  } else {
-    reply[8..].utf8_lossy()
-  }
-}
-
-// These two ask for NAME.example for each name in turn.
-fn over_udp(names: Str, from: Str = "127.1.0.1") -> Text {
-  names.words()
-    .map(name => {
-      packet = query("{name}.example", if name == "long" { 3 } else { 1 })
-      [(_, reply)] = ask_from([from], packet) else return "nothing"
-      described(reply)
-    })
-    .join(" ")
-}
-
-fn over_tcp(names: Str, client: Str = "tcp") -> Text {
-  names.words().map(name => described(send(framed(query("{name}.example")), client)[2..])).join(" ")
-}
-
 test "the zone file is read again at SIGHUP, and not before" {
-  with_first_zone("", () => {
+  with_server("--window 1m", first_zone, () => {
     write_file("zone", second_zone)
     wait(6s)
     expect over_udp("www") == "192.0.2.1"
@@ -563,9 +504,9 @@ test "the zone file is read again at SIGHUP, and not before" {
 }
 
 test "a connection stays open through a reload, and then gets the new zone" {
-  with_first_zone("", () => {
+  with_server("--window 1m", first_zone, () => {
     expect over_tcp("www") == "192.0.2.1"
-    packet = framed(query("www.example"))
+    packet = framed(query("www"))
     expect send(packet[..5], "halfway").is_empty()
     reload_with(second_zone)
     expect over_tcp("www") == "192.0.2.2"
@@ -574,7 +515,7 @@ test "a connection stays open through a reload, and then gets the new zone" {
 }
 
 test "counts and refused counts carry on through a reload, and a changed answer has its own" {
-  with_first_zone("--limit 2 --slip 2", () => {
+  with_server("--window 1m --limit 2 --slip 2", first_zone, () => {
     expect over_udp("same same same www www") == "192.0.2.5 192.0.2.5 nothing 192.0.2.1 192.0.2.1"
     reload_with(second_zone)
     expect over_udp("same www www www") == "truncated 192.0.2.2 192.0.2.2 nothing"
@@ -584,11 +525,11 @@ test "counts and refused counts carry on through a reload, and a changed answer 
 }
 
 test "spending carries on through a reload" {
-  with_first_zone("--budget 100 --slip 1", () => {
-    expect over_udp("long") == "x".repeat(100)
+  with_server("--window 1m --budget 100 --slip 1", first_zone, () => {
+    expect over_udp("long", text_code) == "x".repeat(100)
     reload_with(second_zone)
-    expect over_udp("long") == "truncated"
-    expect over_udp("long", "127.2.0.1") == "y".repeat(100)
+    expect over_udp("long", text_code) == "truncated"
+    expect over_udp("long", text_code, "127.2.0.1") == "y".repeat(100)
   })
 }
 
@@ -598,10 +539,10 @@ fn expect_refusal(report: Str, reason: Str) {
 }
 
 test "a file that can't be taken is reported with the reason, and the old zone stays" {
-  with_first_zone("", () => {
+  with_server("--window 1m", first_zone, () => {
     bad_address = second_zone.replace("192.0.2.7", "nonsense")
     expect_refusal(report_of_sighup([("zone", bad_address)]), "line 3: the value isn't")
-    too_large = second_zone + "long.example text {"y".repeat(4000)}\n"
+    too_large = second_zone + "long text {"y".repeat(4000)}\n"
     expect_refusal(report_of_sighup([("zone", too_large)]), "line 4: the records")
     remove_file("zone")
     expect_refusal(report_of_sighup(), "no such file")
@@ -623,7 +564,7 @@ test "a file that can't be taken is reported with the reason, and the old zone s
 }
 
 test "a server may start with an empty zone, and get its records by a reload" {
-  with_server([], each("# nothing\n", "\n"), () => {
+  with_server("", each("# nothing\n", "\n"), () => {
     expect over_udp("www") == "no-such-name"
     reload_with("\u{feff}" + second_zone.replace("\n", "\r\n"))
     expect over_udp("www new") == "192.0.2.2 192.0.2.7"
@@ -631,8 +572,8 @@ test "a server may start with an empty zone, and get its records by a reload" {
 }
 
 test "queries are answered while a reload waits for the disk, and a signal meanwhile isn't lost" {
-  scenarios.run(main, autostart: false, files: [("zone", first_zone)], () => {
-    server = scenarios.start_command("--listen [::]:8090 --zone zone")
+  with_machine(first_zone, () => {
+    server = launch()
     wait(1s)
     since = checkpoint()
     write_file("zone", second_zone)
@@ -651,7 +592,7 @@ test "queries are answered while a reload waits for the disk, and a signal meanw
 }
 
 test "SIGTERM stops the server at once, even while a reload waits for the disk" {
-  with_first_zone("", () => {
+  with_server("--window 1m", first_zone, () => {
     set_disk_fault(:stalled("zone"))
     reload_config([])
     wait(10ms)
@@ -661,24 +602,14 @@ test "SIGTERM stops the server at once, even while a reload waits for the disk" 
   })
 }
 
-// Runs on a machine whose memory is just enough for the first zone and a table of 1000 counts.
-fn with_full_memory(scenario: fn()) {
-  scenarios.run(main, autostart: false, files: [("zone", first_zone)], () => {
-    total = 2 * (1_048_576 + footprint.zone_bytes(parsed(first_zone)) + 1000 * 624)
-    Machine.memory.answer_next(:ok(unix.Memory { total, available: total }))
-    scenarios.start(
-      "--listen [::]:8090 --zone zone --table-size 1000".words().map(word => copy word)
-    )
-    scenario()
-  })
-}
-
-fn parsed(text: Str) -> Zone {
-  zone.parse(text) catch _ { panic("a test's zone is valid") }
+// Just enough for the first zone and a table of 1000 counts.
+fn tight_memory() -> Int {
+  records = zone.parse(first_zone) catch _ { panic("a test's zone is valid") }
+  2 * (1_048_576 + footprint.zone_bytes(records) + 1000 * 624)
 }
 
 test "a reload takes a zone that just fits with a full table, and not one with a byte more" {
-  with_full_memory(() => {
+  with_server("--table-size 1000", first_zone, tight_memory(), () => {
     one_more = second_zone.replace("text y", "text yy")
     expect_refusal(report_of_sighup([("zone", one_more)]), "doesn't fit in memory")
     reload_with(second_zone + "# Comments take no room.\n".repeat(1000))
@@ -687,7 +618,7 @@ test "a reload takes a zone that just fits with a full table, and not one with a
 }
 
 test "a reload refuses a line that's too long for the memory, and names it" {
-  with_full_memory(() => {
+  with_server("--table-size 1000", first_zone, tight_memory(), () => {
     expect_refusal(report_of_sighup([("zone", "{second_zone}{"#".repeat(14_000)}\n")]), "line 5")
     reload_with("{second_zone}{"#".repeat(13_000)}\n")
   })
@@ -696,20 +627,14 @@ test "a reload refuses a line that's too long for the memory, and names it" {
 const small_zone = "www.example ipv4 192.0.2.123\nmail.example ipv4 192.0.2.25\n"
 const no_ending = "the line has no ending"
 
-// Starts a second server on the zone file, and returns it once it's listening or has exited.
-fn start_another() -> scenarios.HostProcess {
-  server = scenarios.start_command("--listen [::]:7000 --zone zone")
-  wait(100ms)
-  server
-}
-
 // Tries a file both ways, while a server has the small zone.
 fn expect_bad_file(contents: [u8], phrases: [Text]) {
   report = report_of_sighup([("zone", contents)])
   expect report.starts_with(not_reloaded) and phrases.all(phrase => report.contains(phrase))
-  expect over_tcp("www mail") == "192.0.2.123 192.0.2.25"
+  expect over_tcp("www.example mail.example") == "192.0.2.123 192.0.2.25"
 
-  server = start_another()
+  server = launch(port: 7000)
+  wait(100ms)
   expect server.exit_code() == 2 and server.stdout().is_empty()
   expect phrases.all(phrase => server.stderr().contains(phrase))
 }
@@ -719,7 +644,7 @@ fn expect_bad_line(contents: [u8], line_number: Int, reason: Str) {
 }
 
 test "a file that's cut short is refused, unless that's exactly between two lines" {
-  with_server([], small_zone, () => {
+  with_server("", small_zone, () => {
     for size in 1..small_zone.size {
       if size == 29 { continue }
       expect_bad_line(small_zone[..size], if size < 29 { 1 } else { 2 }, no_ending)
@@ -728,7 +653,7 @@ test "a file that's cut short is refused, unless that's exactly between two line
     for last_line in ["# end", "  "] { expect_bad_line(small_zone + last_line, 3, no_ending) }
 
     reload_with(small_zone[..29])
-    expect over_tcp("www mail") == "192.0.2.123 no-such-name"
+    expect over_tcp("www.example mail.example") == "192.0.2.123 no-such-name"
   })
 }
 
@@ -759,14 +684,15 @@ fn expect_good_file(contents: [u8], address_count: Int) {
   reply = send(framed(query("www.example")), "tcp")[2..]
   expect reply[6..] == concat([[0, 4, 192, 0, 2, 123]]).repeat(address_count)
 
-  server = start_another()
+  server = launch(port: 7000)
+  wait(100ms)
   expect server.stdout().starts_with("listening on")
   server.signal(:kill)  // In a scene, its clean shutdown would close both servers' idle streams.
   reload_with(small_zone)
 }
 
 test "wherever a file is cut, it's served only if all of its lines are whole" (file: GoodFile) {
-  with_server([], small_zone, () => {
+  with_server("", small_zone, () => {
     var size = 1
     for count in 1..=file.lines.size {
       whole = file.first_lines(count)
@@ -780,19 +706,19 @@ test "wherever a file is cut, it's served only if all of its lines are whole" (f
 const stray_cr = "a CR is allowed only right before a line feed"
 
 test "a CR that isn't right before a line feed makes its line bad, even a comment or a text" {
-  with_server([], small_zone, () => {
+  with_server("", small_zone, () => {
     expect_bad_line("# zone\rwww.example ipv4 192.0.2.1\r", 1, stray_cr)
     expect_bad_line("a.example text hello\rwww.example ipv4 192.0.2.1\n", 1, stray_cr)
     expect_bad_line(small_zone + "# note\rb.example ipv4 192.0.2.2\n", 3, stray_cr)
     reload_with("a.example text hello\r\n")
-    expect described(send(framed(query("a.example", 3)), "tcp")[2..]) == "hello"
+    expect over_tcp("a.example", text_code) == "hello"
   })
 }
 
 test "wherever a CR is put, the file is served only if a line feed is next" (file: GoodFile) {
   whole = file.first_lines(file.lines.size)
   address_count = file.lines.count(each => each.line is :address)
-  with_server([], small_zone, () => {
+  with_server("", small_zone, () => {
     for at in 0..=whole.size {
       (before, after) = (whole[..at], whole[at..])
       contents = concat([before, "\r", after])
@@ -806,24 +732,23 @@ test "wherever a CR is put, the file is served only if a line feed is next" (fil
 }
 
 test "a file of 0 bytes is refused" {
-  with_server([], small_zone, () => expect_bad_file("", ["the file is empty"]))
+  with_server("", small_zone, () => expect_bad_file("", ["the file is empty"]))
 }
 
-// Starts a server that's stuck in reading its zone, until the disk's fault is cleared.
-fn with_starting_server(zone_file: Str, scenario: fn(scenarios.HostProcess)) {
-  scenarios.run(main, autostart: false, files: [("zone", zone_file)], () => {
-    set_disk_fault(:stalled("zone"))
-    server = scenarios.start_command("--listen [::]:8090 --zone zone")
-    wait(1s)
-    for _ in 0..each(1, 3) { server.signal(:hup) }
-    wait(1m)
-    expect server.exit_code() is none and server.stdout().is_empty()
-    scenario(server)
-  })
+// Returns a server that's had SIGHUP, and is stuck in reading its zone until the disk is mended.
+fn signal_during_start() -> scenarios.HostProcess {
+  set_disk_fault(:stalled("zone"))
+  server = launch()
+  wait(1s)
+  for _ in 0..each(1, 3) { server.signal(:hup) }
+  wait(1m)
+  expect server.exit_code() is none and server.stdout().is_empty()
+  server
 }
 
 test "after a SIGHUP during the start, the server listens and then reloads" {
-  with_starting_server(first_zone, server => {
+  with_machine(first_zone, () => {
+    server = signal_during_start()
     set_disk_fault(:ok)
     scenarios.wait_for(10s, () => server.stdout().starts_with("listening on"))
     wait(100ms)
@@ -833,7 +758,8 @@ test "after a SIGHUP during the start, the server listens and then reloads" {
 }
 
 test "a SIGHUP doesn't change how a start fails" {
-  with_starting_server("www mx 1\n", server => {
+  with_machine("www mx 1\n", () => {
+    server = signal_during_start()
     set_disk_fault(:ok)
     expect server.wait_for_exit(1s) == 2 and server.stdout().is_empty()
     expect server.stderr()
@@ -842,7 +768,8 @@ test "a SIGHUP doesn't change how a start fails" {
 }
 
 test "SIGTERM ends a server that's starting, even after a SIGHUP" {
-  with_starting_server(first_zone, server => {
+  with_machine(first_zone, () => {
+    server = signal_during_start()
     server.signal(:term)
     expect server.wait_for_exit(1s) == 143 and server.stdout().is_empty()
   })
