@@ -1,9 +1,47 @@
-// These tests run the real handler and options on a simulated network, but with only a few slots.
+// Scenes of TCP: first its messages, and then who gets a slot.
 import fake_net
 import server/scenarios { wait, write_bytes }
+import ./scenes { framed, no_such_name_reply, query, send, truncated_reply, with_server, www_reply }
 
 with scenarios
 
+test "a stream is neither limited nor counted" {
+  with_server("--limit 1 --window 1m", () => {
+    expect send(framed(query("www")), "tcp") == framed(www_reply)
+    expect send(query("www")) == www_reply
+    expect send(query("www")).is_empty()
+    expect send(query("www")) == truncated_reply
+    expect send(framed(query("www")), "tcp") == framed(www_reply)
+  })
+}
+
+test "a stream's queries are answered in order, however they're split" {
+  with_server("", () => {
+    both = framed(query("www")) + framed(query("a".repeat(255)))
+    expect send(both[..1], "tcp").is_empty()
+    expect send(both[1..5], "tcp").is_empty()
+    expect send(both[5..], "tcp") == framed(www_reply) + framed(no_such_name_reply)
+  })
+}
+
+test "anything but a query closes a stream, after the answers that came before it" {
+  with_server("", () => {
+    garbage: List<u8> = each([0, 0], [1, 6], framed(www_reply))
+    reply = write_bytes("tcp", framed(query("www")) + garbage, 1s)
+    expect reply.bytes() == framed(www_reply) and reply.is_closed()
+  })
+}
+
+test "a stream that stalls holds up nobody else, and is closed" {
+  with_server("", () => {
+    expect send([0], "stalled").is_empty()
+    expect send(query("www")) == www_reply
+    expect send(framed(query("www")), "tcp") == framed(www_reply)
+    expect write_bytes("stalled", [], 11s).is_closed()
+  })
+}
+
+// The rest run the real handler and options, but with only a few slots.
 const slot_count = 4
 const share = 2
 const largest_text = "t".repeat(4088)
