@@ -1,8 +1,12 @@
 import addr
+import server/scenarios
 import ./budgets { Budgets, RangeBudget }
 import ./network { Prefixes }
+import ./scenes { run_to_exit, set_memory, with_machine }
 import ./tally { Rule }
 import ./zone
+
+with scenarios
 
 const example_zone: [u8] = embed "../example.zone"
 
@@ -91,4 +95,45 @@ test "a reload has room for what could start, if both zones fit in three quarter
   policy = Policy { ..default_policy(), max_entries: 1 }
   expect room_for_reload(16 << 20, large, policy) == (12 << 20) - 5_510_000 - 1_048_576 - 624
   expect room_for_reload(32 << 20, large, policy) == (16 << 20) - 1_048_576 - 624
+}
+
+test "a table that can't fit is refused before the server listens, with the size that would" {
+  with_machine(() => {
+    (options, expected) = each(
+      ("--table-size {Int.max_value()}", "--table-size can be at most 13764238"),
+      ("--table-size {Int.max_value()} --limit 2147483647", "--table-size can be at most 21829"),
+    )
+    result = run_to_exit(options)
+    expect result.exit_code == 2 and result.stderr.contains(expected)
+    expect Udp.listen never called and not Net.listen.calls.any(call => call.args.port == 8090)
+  })
+}
+
+test "with a budget, the networks have to fit too, and a refusal names --budget-networks" {
+  with_machine(() => {
+    (options, expected) = each(
+      ("--table-size 13764238", "--table-size can be at most 13739623"),
+      ("--budget-networks {Int.max_value()}", "no --table-size would fit"),
+    )
+    budget = each("--budget 0", "--budget-for ::/0=0")
+    result = run_to_exit("{budget} {options}")
+    expect result.exit_code == 2 and result.stderr.contains(expected)
+    expect result.stderr.contains("--budget-networks") and Udp.listen never called
+  })
+}
+
+test "if the zone leaves no room for a table, the server says that no size would do" {
+  with_machine(() => {
+    set_memory(2 << 20)
+    result = run_to_exit("--table-size 1")
+    expect result.exit_code == 2 and result.stderr.contains("no --table-size would fit")
+  })
+}
+
+test "the server doesn't start if it can't tell how much memory there is" {
+  with_machine(() => {
+    Machine.memory.answer_next(:failed(:denied))
+    result = run_to_exit()
+    expect result.exit_code == 1 and result.stderr.contains("set STET_MEMORY")
+  })
 }

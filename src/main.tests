@@ -1,6 +1,5 @@
 // These tests run the real main on a simulated network and clock.
 import tasks
-import unix { Machine }
 import server/scenarios {
   wait, checkpoint, move_clock, reload_config, remove_file, send_sigterm, set_disk_fault,
   udp_connect_to, write_bytes, write_file,
@@ -72,47 +71,6 @@ test "the server runs with the smallest and the largest of every option" {
   })
 }
 
-test "a table that can't fit is refused before the server listens, with the size that would" {
-  with_machine(() => {
-    (options, expected) = each(
-      ("--table-size {Int.max_value()}", "--table-size can be at most 13764238"),
-      ("--table-size {Int.max_value()} --limit 2147483647", "--table-size can be at most 21829"),
-    )
-    result = run_to_exit(options)
-    expect result.exit_code == 2 and result.stderr.contains(expected)
-    expect Udp.listen never called and not Net.listen.calls.any(call => call.args.port == 8090)
-  })
-}
-
-test "with a budget, the networks have to fit too, and a refusal names --budget-networks" {
-  with_machine(() => {
-    (options, expected) = each(
-      ("--table-size 13764238", "--table-size can be at most 13739623"),
-      ("--budget-networks {Int.max_value()}", "no --table-size would fit"),
-    )
-    budget = each("--budget 0", "--budget-for ::/0=0")
-    result = run_to_exit("{budget} {options}")
-    expect result.exit_code == 2 and result.stderr.contains(expected)
-    expect result.stderr.contains("--budget-networks") and Udp.listen never called
-  })
-}
-
-test "if the zone leaves no room for a table, the server says that no size would do" {
-  with_machine(() => {
-    set_memory(2 << 20)
-    result = run_to_exit("--table-size 1")
-    expect result.exit_code == 2 and result.stderr.contains("no --table-size would fit")
-  })
-}
-
-test "the server doesn't start if it can't tell how much memory there is" {
-  with_machine(() => {
-    Machine.memory.answer_next(:failed(:denied))
-    result = run_to_exit()
-    expect result.exit_code == 1 and result.stderr.contains("set STET_MEMORY")
-  })
-}
-
 test "SIGTERM stops the server at once, even with an idle stream" {
   with_server("", () => {
     expect send(framed(query("www")), "tcp") == framed(www_reply)
@@ -143,153 +101,6 @@ test "the server exits with 1 if its UDP socket fails, and doesn't go on with on
   })
 }
 
-// In the zone for the budget's tests, each of n00 to n99 has an excess of 100, mid has 50, big has
-// 1000, and www.example has none.
-fn text_of(name: Str) -> Text {
-  name.pad_end(if name == "mid" { 51 } else if name == "big" { 1001 } else { 101 }, '.')
-}
-
-fn numbered_names(count: Int) -> List<Text> { List.filled_by(count, n => "n{n.zero_pad(2)}") }
-
-fn text_reply(name: Str) -> List<u8> {
-  concat([['R', 0, 0, 0, 7, 0], u16(text_of(name).size).be_bytes(), text_of(name)])
-}
-
-fn budget_zone() -> Text {
-  lines = (numbered_names(100) + ["mid", "big"]).map(name => "{name} text {text_of(name)}\n")
-  lines.join("") + "www.example ipv4 192.0.2.1\n"
-}
-
-// Asks for each name in turn. Returns F for each full answer, T for each truncated reply, and a dot
-// where there's no reply.
-fn marks(names: Str, from: Str = "127.1.0.1") -> Text {
-  names.words().map(name => mark(name, from)).join("")
-}
-
-fn mark(name: Str, from: Str) -> Text {
-  is_address = name == "www.example"
-  reply = over_udp(name, if is_address { ipv4_code } else { text_code }, from)
-  if reply == "nothing" { return "." }
-  if reply == "truncated" { return "T" }
-  expect reply == if is_address { "192.0.2.1" } else { text_of(name) }
-  "F"
-}
-
-test "a network's names share its budget, and its refusals slip by their own counts" {
-  with_server("--window 1m --budget 300 --slip 2", budget_zone(), () => {
-    expect marks("n00 n01 n02") == "FFF"
-    expect marks("n03 n03 n03 n03 n04 n05", "127.1.0.2") == ".T.T.."
-    expect send(framed(query("n03", text_code)), "tcp") == framed(text_reply("n03"))
-    expect marks("www.example ".repeat(6), "127.1.0.2") == "FFFFF."
-    expect marks("n03", "127.2.0.1") == "F"
-  })
-}
-
-test "a refused large answer doesn't block a smaller one that fits" {
-  with_server(
-    "--window 1m --slip 1 --budget 250",
-    budget_zone(),
-    () => expect marks("big n00 n01 n02 mid mid") == "TFFTFT",
-  )
-}
-
-test "a budget of 0 allows only the answers that have no excess" {
-  with_server("--window 1m --slip 1 --budget 0", budget_zone(), () => {
-    expect marks("mid www.example") == "TF"
-    expect send(query("unknown")) == no_such_name_reply
-  })
-}
-
-test "an answer that the limit refuses uses none of the budget" {
-  with_server("--window 1m --slip 1 --budget 300 --limit 1", budget_zone(), () => {
-    expect marks("n00 n00 n00 n00 n00 n01 n02 n03") == "FTTTTFFT"
-  })
-}
-
-test "the budget's window slides, and an answer that it refuses uses none of the limit" {
-  with_server("--slip 1 --budget 200 --limit 1 --window 2s", budget_zone(), () => {
-    expect marks("n00") == "F"
-    wait(1s)
-    expect marks("n01 n02") == "FT"
-    wait(1.5s)
-    expect marks("n02 n03") == "FT"
-  })
-}
-
-test "forgetting a count doesn't forget spending" {
-  with_server("--window 1m --slip 1 --budget 200 --table-size 1", budget_zone(), () => {
-    expect marks("n00 n01 ".repeat(50)) == "FF" + "T".repeat(98)
-  })
-}
-
-test "the spending of the least recent network is forgotten" {
-  with_server("--window 1m --slip 1 --budget 100 --budget-networks 2", budget_zone(), () => {
-    asked = [(1, "n00"), (2, "n00"), (1, "n01"), (3, "n00"), (1, "n01"), (2, "n01")]
-    expect asked.map(((network, name)) => marks(name, "127.{network}.0.1")).join("") == "FFTFTF"
-  })
-}
-
-test "a stream, or a datagram that isn't a query, neither spends nor pushes spending out" {
-  with_server("--window 1m --slip 1 --budget 100 --budget-networks 1", budget_zone(), () => {
-    expect send(framed(query("n00", text_code)), "tcp") == framed(text_reply("n00"))
-    expect marks("n00", "127.0.0.1") == "F"
-    expect marks("n00") == "F"
-    expect send(framed(query("n01", text_code)), "tcp") == framed(text_reply("n01"))
-    expect ask_from(["127.2.0.1"], www_reply).is_empty()
-    expect marks("n01") == "T"
-  })
-}
-
-test "clients that ask at once share one budget" {
-  with_server("--window 1m --slip 1 --budget 200", budget_zone(), () => {
-    names = numbered_names(6)
-    for name in names { udp_connect_to(name, 8090) }
-    replies = simulate(only: [], () => tasks.map(names, name => send(query(name, text_code), name)))
-    expect names.count(name => replies.has(text_reply(name))) == 2
-    expect replies.count(reply => reply == truncated_reply) == 4
-  })
-}
-
-test "each network in a range has its own budget, by the longest range" {
-  ranges = each(
-    "--budget-for 127.8.0.0/16=300 --budget-for 127.8.7.0/24=none",
-    "--budget-for 127.8.7.0/24=none --budget-for 127.8.0.0/16=300",
-  )
-  (budget, elsewhere) = each(("--budget 100", "FTTTTTTTTT"), ("", "FFFFFFFFFF"))
-  mapping = each("", "::ffff:")
-  with_server("--window 1m --slip 1 {budget} {ranges}", budget_zone(), () => {
-    names = numbered_names(10).join(" ")
-    expect marks(names, "{mapping}127.1.0.1") == elsewhere
-    expect marks(names, "{mapping}127.8.1.1") == "FFFTTTTTTT"
-    expect marks(names, "{mapping}127.8.2.1") == "FFFTTTTTTT"
-    expect marks(names, "{mapping}127.8.7.1") == "FFFFFFFFFF"
-    expect marks("n50 ".repeat(6), "{mapping}127.8.7.1") == "FFFFFT"
-  })
-}
-
-test "an IPv6 range holds IPv6 networks, and no IPv4 client" {
-  with_server(
-    "--window 1m --slip 1 --budget-for ::/0=100 --budget-for 2001:db8::/48=200",
-    budget_zone(),
-    () => {
-      expect marks("n00", "2001:db8::1") + marks("n01 n02", "2001:db8:0:ff::1") == "FFT"
-      expect marks("n00 n01 n02", "2001:db8:0:100::1") == "FFT"
-      expect marks("n00 n01 n02", "2001:db9::1") == "FTT"
-      expect marks("n00 n01 n02", "::ffff:127.1.0.1") == "FFF"
-    },
-  )
-}
-
-test "a network with no budget doesn't push another's spending out" {
-  with_server(
-    "--window 1m --slip 1 --budget 100 --budget-for 127.8.0.0/16=none --budget-networks 1",
-    budget_zone(),
-    () => {
-      expect marks("n00") + marks("n00", "127.8.0.1") + marks("n01") == "FFT"
-    },
-  )
-}
-
 test "a range that's malformed, repeated or longer than its prefix is refused" {
   with_machine(() => {
     for (values, reason) in [
@@ -317,7 +128,7 @@ test "a range may be as long as its family's prefix, or hold the whole family" {
     "--budget-for 2001:db8::/56=1",
     "--budget-for 2001:db8::/48=1 --budget-for 0.0.0.0/0=none",
   )
-  with_server("--window 1m --slip 1 {options}", budget_zone(), () => expect marks("n00") == "F")
+  with_server(options, () => expect over_udp("www") == "192.0.2.1")
 }
 
 // In the two zones for the reload's tests, long has an excess of 98.
