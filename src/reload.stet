@@ -40,7 +40,7 @@ fn read_lines(file: io.File, edit hash: Xxh64, memory: Int, room: Int) -> Zone {
 }
 
 // A file that's written meanwhile is refused, since what was read may be parts of two zones.
-fn read_zone(path: Path, memory: Int, room: Int) -> Zone {
+pub fn read_zone(path: Path, memory: Int, room: Int) -> Zone {
   claim if succeeds and room >= 0 { footprint.zone_bytes(result) <= room }
 
   cores.without_blocking(() => {

@@ -3,13 +3,18 @@
 import fake_net
 import net
 import unix { Machine }
-import server/scenarios { CommandResult, HostProcess, udp_connect_to, wait, write_bytes }
+import server/scenarios {
+  CommandResult, HostProcess, checkpoint, reload_config, udp_connect_to, wait, write_bytes,
+}
 import ./main
 
 pub const usual_zone = "www ipv4 192.0.2.1\nmail ipv4 192.0.2.2\n"
 pub const www_reply: List<u8> = ['R', 0, 0, 0, 7, 0, 0, 4, 192, 0, 2, 1]
 pub const no_such_name_reply: List<u8> = ['R', 0, 0, 0, 7, 1]
 pub const truncated_reply: List<u8> = ['R', 0, 0, 0, 7, 3]
+
+pub const reloaded = "resolver: reloaded the zone"
+pub const not_reloaded = "resolver: the reload failed, so the old zone stays: "
 
 pub const ipv4_code: u8 = 1
 pub const text_code: u8 = 3
@@ -99,3 +104,14 @@ pub fn over_udp(names: Str, type_code: u8 = ipv4_code, from: Str = "127.1.0.1") 
 pub fn over_tcp(names: Str, type_code: u8 = ipv4_code) -> Text {
   names.words().map(name => described(send(framed(query(name, type_code)), "tcp")[2..])).join(" ")
 }
+
+// Writes any files, sends SIGHUP, and returns the one line that's logged.
+pub fn report_of_sighup(files: [(Str, [u8])] = []) -> Text {
+  since = checkpoint()
+  reload_config(files)
+  wait(10ms)
+  [line] = since.log_lines() else panic("a reload is reported in one line")
+  line
+}
+
+pub fn reload_with(contents: Str) { expect report_of_sighup([("zone", contents)]) == reloaded }
