@@ -11,12 +11,12 @@ import ./zone
 
 with scenarios
 
-// In the two zones for the reload's tests, long has an excess of 98.
+// In both zones, long has an excess of 98.
 const first_zone =
-  "www ipv4 192.0.2.1\nsame ipv4 192.0.2.5\n" + "old ipv4 192.0.2.9\nlong text {"x".repeat(100)}\n"
+  "www ipv4 192.0.2.1\nsame ipv4 192.0.2.5\nold ipv4 192.0.2.9\nlong text {"x".repeat(100)}\n"
 
 const second_zone =
-  "www ipv4 192.0.2.2\nsame ipv4 192.0.2.5\n" + "new ipv4 192.0.2.7\nlong text {"y".repeat(100)}\n"
+  "www ipv4 192.0.2.2\nsame ipv4 192.0.2.5\nnew ipv4 192.0.2.7\nlong text {"y".repeat(100)}\n"
 
 // Just enough for the first zone and a table of 1000 counts.
 fn tight_memory() -> Int {
