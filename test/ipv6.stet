@@ -2,49 +2,47 @@
 import io
 import net
 import settings
-import ./harness { Client, ask_over_tcp, check, text_reply, truncated_reply }
+import ./harness { Client, Server, Setup, ask_over_tcp, check, text_reply, truncated_reply }
 
-fn with_server<E>(address: Str, checks: fn() fails E) {
-  options: List<Text> = ["--listen={address}", "--limit=1", "--window=1h", "--slip=1"]
-  harness.with_server("www text hi\n", options, checks)
+fn one_answer_each(host: Str) -> Setup {
+  Setup { zone: "www text hi\n", options: ["--limit=1", "--window=1h", "--slip=1"], host }
 }
 
-fn check_ipv6_clients(port: net.Port) {
-  with_server("[::1]:{port}", () => {
-    check(Client("::1", port, "::1").ask("www") == text_reply("hi"), "an IPv6 client is answered")
-    check(Client("::1", port, "::1").ask("www") == truncated_reply, "its network is limited")
-    ask_over_tcp(port, "www", text_reply("hi"), "::1")
-  })
+fn check_ipv6_clients() {
+  server = Server(one_answer_each("[::1]"))
+  check(Client("::1", "::1").ask("www") == text_reply("hi"), "an IPv6 client is answered")
+  check(Client("::1", "::1").ask("www") == truncated_reply, "its network is limited")
+  ask_over_tcp("www", text_reply("hi"), "::1")
+  server.stop()
 }
 
 // This is an IPv6 socket that takes IPv4 clients, as [::] is, but only this machine can reach it.
 // The system gives their addresses as ::ffff:127.x.x.x, which are all in one IPv6 network.
-fn check_ipv4_clients(port: net.Port) {
-  with_server("[::ffff:127.0.0.1]:{port}", () => {
-    check(Client("127.1.0.1", port).ask("www") == text_reply("hi"), "an IPv4 client is answered")
-    check(Client("127.1.0.2", port).ask("www") == truncated_reply, "its /24 is limited")
-    check(Client("127.1.1.1", port).ask("www") == text_reply("hi"), "the next /24 isn't")
-    ask_over_tcp(port, "www", text_reply("hi"))
-  })
+fn check_ipv4_clients() {
+  server = Server(one_answer_each("[::ffff:127.0.0.1]"))
+  check(Client("127.1.0.1").ask("www") == text_reply("hi"), "an IPv4 client is answered")
+  check(Client("127.1.0.2").ask("www") == truncated_reply, "its /24 is limited")
+  check(Client("127.1.1.1").ask("www") == text_reply("hi"), "the next /24 isn't")
+  ask_over_tcp("www", text_reply("hi"))
+  server.stop()
 }
 
-fn check_ipv4_ranges(port: net.Port) {
+fn check_ipv4_ranges() {
   options: List<Text> = [
-    "--listen=[::ffff:127.0.0.1]:{port}",
     "--window=1m",
     "--slip=1",
     "--budget=100",
     "--budget-for=127.8.0.0/16=300",
     "--budget-for=127.8.7.0/24=none",
   ]
-  harness.with_server(harness.budget_zone(), options, () => {
-    texts = harness.budget_texts()
-    counts = ["127.1.0.1", "127.8.1.1", "127.8.2.1", "127.8.7.1"].map(address => {
-      Client(net.any_host(address), port).count_full_answers(texts[..10])
-    })
-
-    check(counts == [1, 3, 3, 10], "each IPv4 client has its range's budget")
+  server = Server(Setup { zone: harness.budget_zone(), options, host: "[::ffff:127.0.0.1]" })
+  texts = harness.budget_texts()
+  counts = ["127.1.0.1", "127.8.1.1", "127.8.2.1", "127.8.7.1"].map(address => {
+    Client(net.any_host(address)).count_full_answers(texts[..10])
   })
+
+  check(counts == [1, 3, 3, 10], "each IPv4 client has its range's budget")
+  server.stop()
 }
 
 fn main() {
@@ -53,8 +51,7 @@ fn main() {
     return
   }
 
-  port = harness.free_port()
-  check_ipv6_clients(port)
-  check_ipv4_clients(port)
-  check_ipv4_ranges(port)
+  check_ipv6_clients()
+  check_ipv4_clients()
+  check_ipv4_ranges()
 }

@@ -3,7 +3,7 @@
 // what the zone, the table, the ledger, a reload or the others use.
 import net
 import tasks
-import ./harness { Server, check, framed, query, text_reply }
+import ./harness { Server, Setup, check, connect_from, framed, query, text_reply }
 
 // The last is the largest. Answers of the other sizes make a connection's buffer grow the furthest.
 const text_sizes = [900, 1825, 3650, 4088]
@@ -17,10 +17,10 @@ const client_count = 300
 fn text_of(size: Int) -> Text { "t".repeat(size) }
 
 // They come from many networks, so that they get every slot.
-fn admitted_clients(port: net.Port) -> List<net.Conn> {
+fn admitted_clients() -> List<net.Conn> {
   var clients = List<net.Conn>()
   while clients.size < client_count {
-    client = harness.connect_from("127.9.{clients.size % 256}.1", port)
+    client = connect_from("127.9.{clients.size % 256}.1")
     is_admitted = harness.is_answered(client, "n900", text_reply(text_of(900))) catch _ { false }
     if not is_admitted { break }
     clients.push(client)
@@ -46,8 +46,8 @@ fn check_late_reader(client: net.Conn, size: Int) {
   check_reads_all(client, size, query_count)
 }
 
-fn check_streams(port: net.Port) {
-  clients = admitted_clients(port)
+fn check_streams() {
+  clients = admitted_clients()
   check(clients.size >= 10, "the first clients are let in")
   tasks.each_index(clients.size, index => {
     check_late_reader(clients[index], text_sizes[index % text_sizes.size])
@@ -62,51 +62,50 @@ fn lines(count: Int, line: fn(Int) -> Text) -> Text {
   List.filled_by(count, line).join("\n") + "\n"
 }
 
+// Returns a server that has 16 MB and the largest table that it accepts, and that table's size.
+fn start_with_largest_table(setup: Setup) -> (Server, Int) {
+  small = Setup { ..setup, memory: "16M" }
+  table_size = harness.offered_size(small)
+  (Server(small.with_option("--table-size={table_size}")), table_size)
+}
+
 // `padding` is more of the zone, which nobody asks for. No client is in any of the ranges.
-fn check_full_server(port: net.Port, limit: Int, padding: Str, range_count: Int = 0) {
+fn check_full_server(limit: Int, padding: Str, range_count: Int = 0) {
   Log.line("trying a limit of {limit}, {padding.size} more bytes of zone and {range_count} ranges")
   zone = large_texts() + harness.flood_zone() + padding
-  var options: List<Text> = ["--listen=127.0.0.1:{port}", "--limit={limit}", "--window=1h"]
+  var options: List<Text> = ["--limit={limit}", "--window=1h"]
   for n in 0..range_count {
     options.push("--budget-for=10.{n / 256}.{n % 256}.0/24=none")
   }
 
-  table_size = harness.offered_size(zone, options, "16M")
-  options.push("--table-size={table_size}")
-  harness.with_server(zone, options, variables: harness.memory_limit("16M"), () => {
-    harness.flood(port, pair_count: table_size + 1, times: limit)
-    check_streams(port)
-  })
+  (server, table_size) = start_with_largest_table(Setup { zone, options })
+  harness.flood(pair_count: table_size + 1, times: limit)
+  check_streams()
+  server.stop()
 }
 
 // The ledger has nearly all of the room. Each network spends in every tenth of a window, so that it
 // has all the groups that it can, and then others take its place.
-fn check_full_ledger(port: net.Port) {
+fn check_full_ledger() {
   Log.line("trying a full ledger")
   network_count = 4097
   zone = large_texts() + harness.flood_zone()
-  var options: List<Text> = [
-    "--listen=127.0.0.1:{port}",
-    "--window=3s",
-    "--budget=2147483647",
-    "--budget-networks={network_count}",
-  ]
-  options.push("--table-size={harness.offered_size(zone, options, "16M")}")
-  harness.with_server(zone, options, variables: harness.memory_limit("16M"), () => {
-    for first in [0, network_count] {
-      for round in 0..12 {
-        next_round = Clock.monotonic() + 310ms
-        for network in first..first + network_count {
-          reply = harness.client_in_network(network, port).ask("n{round}")
-          check(reply == text_reply("{round}"), "the flood is answered")
-        }
-
-        _ = tasks.sleep(next_round - Clock.monotonic())
+  options: List<Text> = ["--window=3s", "--budget=2147483647", "--budget-networks={network_count}"]
+  (server, _) = start_with_largest_table(Setup { zone, options })
+  for first in [0, network_count] {
+    for round in 0..12 {
+      next_round = Clock.monotonic() + 310ms
+      for network in first..first + network_count {
+        reply = harness.client_in_network(network).ask("n{round}")
+        check(reply == text_reply("{round}"), "the flood is answered")
       }
-    }
 
-    check_streams(port)
-  })
+      _ = tasks.sleep(next_round - Clock.monotonic())
+    }
+  }
+
+  check_streams()
+  server.stop()
 }
 
 // A second record doubles the room for an answer, so each name takes the most that it can.
@@ -115,25 +114,21 @@ fn zone_to_reload(name_count: Int) -> Text {
   large_texts() + harness.flood_zone() + padding
 }
 
-// Returns a server that has the largest table that it accepts, and that table's size.
-fn server_to_reload(port: net.Port, zone: Str) -> (Server, Int) {
-  var options: List<Text> = ["--listen=127.0.0.1:{port}", "--window=1h"]
-  table_size = harness.offered_size(zone, options, "16M")
-  options.push("--table-size={table_size}")
-  (Server(zone, options, variables: harness.memory_limit("16M")), table_size)
+fn server_to_reload(zone: Str) -> (Server, Int) {
+  start_with_largest_table(Setup { zone, options: ["--window=1h"], keeps_reports: true })
 }
 
 // This zone is just under a quarter of the memory, which is the most that can replace itself here.
-fn check_reloads(port: net.Port) {
+fn check_reloads() {
   Log.line("trying reloads")
   zone = zone_to_reload(600)
-  var (server, table_size) = server_to_reload(port, zone)
-  harness.flood(port, pair_count: table_size + 1, times: 5)
+  var (server, table_size) = server_to_reload(zone)
+  harness.flood(pair_count: table_size + 1, times: 5)
 
   // Each of these is sent an answer from a different copy of the zone, and is then stuck in a send.
   var stuck = List<net.Conn>()
   for n in 0..12 {
-    client = harness.connect_from("127.8.{n}.1", port)
+    client = connect_from("127.8.{n}.1")
     client.add(framed(query("n4088")).repeat(3000))
     server.reload(zone)
     stuck.push(client)
@@ -148,16 +143,16 @@ fn check_reloads(port: net.Port) {
       server.reload(zone)
       _ = tasks.sleep(10ms)
     },
-    () => check_streams(port),
+    () => check_streams(),
   )
   server.stop()
 }
 
 // Any of these files would take more than all of the memory, or than the old zone leaves.
-fn check_refused_reloads(port: net.Port) {
+fn check_refused_reloads() {
   Log.line("trying reloads that don't fit")
   zone = zone_to_reload(1000)
-  var (server, _) = server_to_reload(port, zone)
+  var (server, _) = server_to_reload(zone)
   for (text, reason) in [
     (zone, "doesn't fit"),
     (lines(2_000_000, n => "short{n} ipv4 192.0.2.1"), "doesn't fit"),
@@ -166,24 +161,23 @@ fn check_refused_reloads(port: net.Port) {
   ] {
     report = server.report_for(text)
     check(report.contains(reason), "a reload is refused, and not: {report}")
-    harness.ask_over_tcp(port, "n7", text_reply("7"))
+    harness.ask_over_tcp("n7", text_reply("7"))
   }
 
   server.reload(lines(2_000_000, _ => "# a comment") + "n7 text new\n")
-  harness.ask_over_tcp(port, "n7", text_reply("new"))
+  harness.ask_over_tcp("n7", text_reply("new"))
   server.stop()
 }
 
 // A limit that's just over a power of two leaves a count with the most room to spare.
 fn main() {
-  port = harness.free_port()
-  for limit in [1, 5, 33, 4096] { check_full_server(port, limit, "") }
-  check_full_server(port, 3, lines(8193, n => "short{n} ipv4 192.0.2.1"))
-  check_full_server(port, 9, lines(4097, n => "{"n".repeat(250)}{n} ipv4 192.0.2.1"))
-  check_full_server(port, 257, lines(900, n => "large{n} text {text_of(2050)}"))
-  check_full_server(port, 1025, lines(2_000_000, _ => "# a comment"))
-  check_full_server(port, 5, "", range_count: 4097)
-  check_full_ledger(port)
-  check_reloads(port)
-  check_refused_reloads(port)
+  for limit in [1, 5, 33, 4096] { check_full_server(limit, "") }
+  check_full_server(3, lines(8193, n => "short{n} ipv4 192.0.2.1"))
+  check_full_server(9, lines(4097, n => "{"n".repeat(250)}{n} ipv4 192.0.2.1"))
+  check_full_server(257, lines(900, n => "large{n} text {text_of(2050)}"))
+  check_full_server(1025, lines(2_000_000, _ => "# a comment"))
+  check_full_server(5, "", range_count: 4097)
+  check_full_ledger()
+  check_reloads()
+  check_refused_reloads()
 }

@@ -3,7 +3,7 @@
 import io
 import net
 import tasks
-import ./harness { Client, Server, check, framed, text_reply }
+import ./harness { Client, Server, Setup, check, framed, text_reply }
 
 const www_query = concat([['Q', 0, 0, 0, 7, 1], "www.example"])
 const large_name_count = 500_000
@@ -24,8 +24,9 @@ fn large_zone(number: u8) -> Text {
   zone(number) + List.filled_by(large_name_count, n => "n{n} text {n}\n").join("")
 }
 
-fn options(port: net.Port) -> List<Text> {
-  ["--listen=127.0.0.1:{port}", "--window=1m", "--limit=2000000000", "--table-size=10"]
+fn setup() -> Setup {
+  options: List<Text> = ["--window=1m", "--limit=2000000000", "--table-size=10"]
+  Setup { zone: zone(1), options, keeps_reports: true }
 }
 
 fn zone_number_in(reply: [u8]) -> u8 {
@@ -80,10 +81,10 @@ fn send_storm(server: Server) {
   Storm.note()
 }
 
-fn check_storm(port: net.Port) {
-  server = Server(zone(1), options(port))
-  client = Client("127.1.0.1", port)
-  connection = net.connect("127.0.0.1", port)
+fn check_storm() {
+  server = Server(setup())
+  client = Client("127.1.0.1")
+  connection = harness.connect()
   with Storm = LastSignal {} {
     _ = tasks.all(
       () => send_storm(server),
@@ -95,9 +96,9 @@ fn check_storm(port: net.Port) {
   server.stop()
 }
 
-fn check_first_moment(port: net.Port) {
+fn check_first_moment() {
   for _ in 0..20 {
-    var server = Server(zone(1), options(port))
+    var server = Server(setup())
     server.send_sighup()
     check(server.next_report() == harness.reloaded, "a signal is caught from `listening on`")
     server.stop()
@@ -105,10 +106,10 @@ fn check_first_moment(port: net.Port) {
 }
 
 // A server that stopped to read the file would answer none of these from the old zone.
-fn check_answers_meanwhile(port: net.Port) {
-  var server = Server(zone(1), options(port))
-  client = Client("127.1.0.1", port)
-  connection = net.connect("127.0.0.1", port)
+fn check_answers_meanwhile() {
+  var server = Server(setup())
+  client = Client("127.1.0.1")
+  connection = harness.connect()
   io.save("zone", large_zone(2), durable: false)
   server.begin_reload()
   for _ in 0..3 {
@@ -125,9 +126,9 @@ fn check_answers_meanwhile(port: net.Port) {
 }
 
 // The file is cut short, or added to. Either way, what was read of it would pass for a zone.
-fn check_write_meanwhile(port: net.Port) {
-  var server = Server(zone(1), options(port))
-  client = Client("127.1.0.1", port)
+fn check_write_meanwhile() {
+  var server = Server(setup())
+  client = Client("127.1.0.1")
   text = large_zone(2)
   for size in [zone(2).size, text.size] {
     io.save("zone", text, durable: false)
@@ -144,9 +145,8 @@ fn check_write_meanwhile(port: net.Port) {
 }
 
 fn main() {
-  port = harness.free_port()
-  check_storm(port)
-  check_first_moment(port)
-  check_answers_meanwhile(port)
-  check_write_meanwhile(port)
+  check_storm()
+  check_first_moment()
+  check_answers_meanwhile()
+  check_write_meanwhile()
 }

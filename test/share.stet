@@ -2,17 +2,15 @@
 // is answered.
 import net
 import tasks
-import ./harness { Client, check, connect_from, framed, query, text_reply }
+import ./harness { Client, Server, Setup, check, connect_from, framed, query, text_reply }
 
 // With this many files, the server has 160 slots.
 const file_count = 256
 const share = 80
 
-fn with_server<E>(port: net.Port, options: [Text], checks: fn() fails E) {
-  var all_options: List<Text> = ["--listen=127.0.0.1:{port}"]
-  all_options.extend(options)
+fn start_server(options: List<Text> = []) -> Server {
   zone = "www text hi\nbig text {"t".repeat(4088)}\n"
-  harness.with_server(zone, all_options, harness.file_limit(file_count), checks: checks)
+  Server(Setup { zone, options, max_files: file_count })
 }
 
 fn is_answered(connection: net.Conn) -> Bool {
@@ -20,10 +18,10 @@ fn is_answered(connection: net.Conn) -> Bool {
 }
 
 // Opens a connection from each address, and returns those that are answered.
-fn take_slots(port: net.Port, addresses: [Text]) -> List<net.Conn> {
+fn take_slots(addresses: [Text]) -> List<net.Conn> {
   var holders = List<net.Conn>()
   for address in addresses {
-    connection = connect_from(address, port)
+    connection = connect_from(address)
     if is_answered(connection) { holders.push(connection) }
   }
 
@@ -37,8 +35,8 @@ fn keep_asking(holders: [net.Conn]) {
   }
 }
 
-fn check_turned_away(address: Str, port: net.Port) {
-  connection = connect_from(address, port)
+fn check_turned_away(address: Str) {
+  connection = connect_from(address)
   connection.add(framed(query("www")))
   check(
     tasks.limit_waits(10s, () => connection.next()) is none,
@@ -46,56 +44,63 @@ fn check_turned_away(address: Str, port: net.Port) {
   )
 }
 
-fn check_busy_network(port: net.Port) {
-  var holders = take_slots(port, List.filled_by(250, n => "127.66.0.{n + 1}"))
+fn check_busy_network() {
+  server = start_server()
+  var holders = take_slots(List.filled_by(250, n => "127.66.0.{n + 1}"))
   for _ in 0..10 {
     _ = tasks.sleep(1s)
     keep_asking(holders)
-    check(is_answered(connect_from("127.5.0.1", port)), "another network is answered")
-    check_turned_away("127.66.0.251", port)
+    check(is_answered(connect_from("127.5.0.1")), "another network is answered")
+    check_turned_away("127.66.0.251")
   }
 
-  check(Client("127.66.0.251", port).ask("www") == text_reply("hi"), "UDP is still answered")
+  check(Client("127.66.0.251").ask("www") == text_reply("hi"), "UDP is still answered")
   Net.close(holders.remove(0))
   _ = tasks.sleep(100ms)
-  check(is_answered(connect_from("127.66.0.251", port)), "a closed connection no longer counts")
+  check(is_answered(connect_from("127.66.0.251")), "a closed connection no longer counts")
   keep_asking(holders)
+  server.stop()
 }
 
-fn check_wider_prefix(port: net.Port) {
-  holders = take_slots(port, List.filled(200, "127.66.0.1"))
-  check_turned_away("127.66.9.1", port)
-  check(is_answered(connect_from("127.67.0.1", port)), "the next /16 is answered")
+fn check_wider_prefix() {
+  server = start_server(["--ipv4-prefix=16"])
+  holders = take_slots(List.filled(200, "127.66.0.1"))
+  check_turned_away("127.66.9.1")
+  check(is_answered(connect_from("127.67.0.1")), "the next /16 is answered")
   keep_asking(holders)
+  server.stop()
 }
 
-fn wait_for_slot(port: net.Port, timeout: Duration) {
+fn wait_for_slot(timeout: Duration) {
   deadline = Clock.monotonic() + timeout
-  while not is_answered(connect_from("127.66.0.2", port)) {
+  while not is_answered(connect_from("127.66.0.2")) {
     check(Clock.monotonic() < deadline, "a connection makes way for its neighbor")
     _ = tasks.sleep(500ms)
   }
 }
 
-fn check_silent_network(port: net.Port) {
-  holders = take_slots(port, List.filled(200, "127.66.0.1"))
-  wait_for_slot(port, 11s)
+fn check_silent_network() {
+  server = start_server()
+  holders = take_slots(List.filled(200, "127.66.0.1"))
+  wait_for_slot(11s)
   check(holders.count(holder => is_answered(holder)) == share - 1, "only one has made way")
+  server.stop()
 }
 
 // Each one's answers come to 12 MB, which is more than the system will buffer. The wait should take
 // 10 s. Sooner than 30 s, it's not just the timeout for silence.
-fn check_network_that_never_reads(port: net.Port) {
-  holders = take_slots(port, List.filled(200, "127.66.0.1"))
+fn check_network_that_never_reads() {
+  server = start_server()
+  holders = take_slots(List.filled(200, "127.66.0.1"))
   for holder in holders { holder.add(framed(query("big")).repeat(3000)) }
-  wait_for_slot(port, 20s)
+  wait_for_slot(20s)
   for holder in holders { Net.close(holder) }
+  server.stop()
 }
 
 fn main() {
-  port = harness.free_port()
-  with_server(port, [], () => check_busy_network(port))
-  with_server(port, ["--ipv4-prefix=16"], () => check_wider_prefix(port))
-  with_server(port, [], () => check_silent_network(port))
-  with_server(port, [], () => check_network_that_never_reads(port))
+  check_busy_network()
+  check_wider_prefix()
+  check_silent_network()
+  check_network_that_never_reads()
 }

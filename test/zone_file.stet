@@ -1,10 +1,8 @@
 // Signals the built server and changes its zone file while it's reading a million names, and
 // gives it a zone through a pipe.
-import exec
 import file_details
 import io
-import net
-import ./harness { Server, check, framed }
+import ./harness { Server, Setup, check, framed }
 
 const small_zone = "www.example ipv4 192.0.2.123\nmail.example ipv4 192.0.2.25\n"
 const small_reply: List<u8> = ['R', 0, 0, 0, 7, 0, 0, 4, 192, 0, 2, 123]
@@ -19,11 +17,11 @@ fn large_reply(number: u8) -> List<u8> {
   ['R', 0, 0, 0, 7, 0, 0, 4, 192, 0, 2, number, 0, 4, 198, 51, 100, number]
 }
 
-fn options(port: net.Port) -> List<Text> { ["--listen=127.0.0.1:{port}"] }
+fn setup(zone: Str) -> Setup { Setup { zone, keeps_reports: true } }
 
 // Returns the reply for www.example.
-fn ask(port: net.Port) -> List<u8> {
-  connection = net.connect("127.0.0.1", port)
+fn ask() -> List<u8> {
+  connection = harness.connect()
   connection.add(framed(concat([['Q', 0, 0, 0, 7, 1], "www.example"])))
   var received = List<u8>()
   while not (received.be16(0) is some(size) and received.size >= 2 + Int(size)) {
@@ -33,14 +31,14 @@ fn ask(port: net.Port) -> List<u8> {
   copy received[2..]
 }
 
-fn check_sighup_during_start(port: net.Port) {
-  var server = Server.launch(large_zone(1), options(port))
+fn check_sighup_during_start() {
+  var server = Server.launch(setup(large_zone(1)))
   server.wait_until_reading()
   io.save("zone", small_zone, durable: false)
   server.send_sighup()
   server.wait_until_listening()
   check(server.next_report() == harness.reloaded, "a signal during the start gets its reload")
-  check(ask(port) == small_reply, "the new zone is served")
+  check(ask() == small_reply, "the new zone is served")
   server.stop()
 }
 
@@ -51,46 +49,39 @@ fn overwrite_keeping_time(zone: Str) {
   file_details.set_metadata(file, modified: modified)
 }
 
-fn check_write_during_reload(port: net.Port) {
+fn check_write_during_reload() {
   second = large_zone(2)
-  var server = Server(large_zone(1), options(port))
+  var server = Server(setup(large_zone(1)))
   server.begin_reload()
   overwrite_keeping_time(second)
   _ = server.next_report()
-  check([large_reply(1), large_reply(2)].has(ask(port)), "an answer is from one zone")
+  check([large_reply(1), large_reply(2)].has(ask()), "an answer is from one zone")
   server.send_sighup()
   check(server.next_report() == harness.reloaded, "the file is taken once it's left alone")
-  check(ask(port) == large_reply(2), "the new zone is served")
+  check(ask() == large_reply(2), "the new zone is served")
   server.stop()
 }
 
-fn check_rename_during_reload(port: net.Port) {
-  var server = Server(small_zone, options(port))
+fn check_rename_during_reload() {
+  var server = Server(setup(small_zone))
   io.save("zone", large_zone(1), durable: false)
   io.save("next", large_zone(2), durable: false)
   server.begin_reload()
   io.rename("next", "zone", durable: false)
   check(server.next_report() == harness.reloaded, "a rename isn't a failure")
-  check(ask(port) == large_reply(1), "the file that was opened is served")
+  check(ask() == large_reply(1), "the file that was opened is served")
   server.stop()
 }
 
-fn check_pipe(port: net.Port) {
-  start = exec.Start { input: :pipe, output: :pipe, input_permit: exec.any_input() }
-  :started(server) = exec.start(harness.command(options(port) + ["--zone=/dev/stdin"]), start)
-    else panic("the server didn't start")
-  pipe = Exec.stream(server, :input) else panic("the input is a pipe")
-  pipe.add(small_zone)
-  Net.close(pipe)
-  harness.wait_until_listening(server)
-  check(ask(port) == small_reply, "a zone from a pipe is served")
-  harness.stop_server(server)
+fn check_pipe() {
+  server = Server(Setup { zone: small_zone, is_piped: true })
+  check(ask() == small_reply, "a zone from a pipe is served")
+  server.stop()
 }
 
 fn main() {
-  port = harness.free_port()
-  check_sighup_during_start(port)
-  check_write_during_reload(port)
-  check_rename_during_reload(port)
-  check_pipe(port)
+  check_sighup_during_start()
+  check_write_during_reload()
+  check_rename_during_reload()
+  check_pipe()
 }
