@@ -16,10 +16,7 @@ fn keep_asking(name: Str, text: Str, batch_size: Int) {
   batch = framed(query(name)).repeat(batch_size)
   loop {
     connection.add(batch)
-    var unread = framed(text_reply(text)).size * batch_size
-    while unread > 0 {
-      unread -= (connection.next() else panic("a busy client is cut off")).size
-    }
+    harness.read_replies(connection, text, batch_size)
   }
 }
 

@@ -12,42 +12,20 @@ const text_sizes = [900, 1825, 3650, 4088]
 const bytes_per_client = 12_000_000
 
 // As many clients as this would need more than all of the server's memory.
-const client_count = 300
+const too_many_clients = 300
 
 fn text_of(size: Int) -> Text { "t".repeat(size) }
-
-// They come from many networks, so that they get every slot.
-fn admitted_clients() -> List<net.Conn> {
-  var clients = List<net.Conn>()
-  while clients.size < client_count {
-    client = connect_from("127.9.{clients.size % 256}.1")
-    is_admitted = harness.is_answered(client, "n900", text_reply(text_of(900))) catch _ { false }
-    if not is_admitted { break }
-    clients.push(client)
-  }
-
-  clients
-}
-
-fn check_reads_all(client: net.Conn, size: Int, query_count: Int) {
-  var unread = framed(text_reply(text_of(size))).size * query_count
-  while unread > 0 {
-    unread -= (client.next() else panic("a client is cut off")).size
-  }
-
-  check(unread == 0, "a client gets only its answers")
-}
 
 // Waits before it reads, so that the server has to hold answers back for every client at once.
 fn check_late_reader(client: net.Conn, size: Int) {
   query_count = bytes_per_client / size
   client.add(framed(query("n{size}")).repeat(query_count))
   _ = tasks.sleep(1s)
-  check_reads_all(client, size, query_count)
+  harness.read_replies(client, text_of(size), query_count)
 }
 
 fn check_streams() {
-  clients = admitted_clients()
+  clients = harness.take_every_slot("n900", text_reply(text_of(900)), too_many_clients)
   check(clients.size >= 10, "the first clients are let in")
   tasks.each_index(clients.size, index => {
     check_late_reader(clients[index], text_sizes[index % text_sizes.size])
@@ -134,7 +112,7 @@ fn check_reloads() {
     stuck.push(client)
   }
 
-  for client in stuck { check_reads_all(client, 4088, 3000) }
+  for client in stuck { harness.read_replies(client, text_of(4088), 3000) }
   stuck.clear()
   _ = tasks.sleep(100ms)
 

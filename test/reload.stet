@@ -3,9 +3,9 @@
 import io
 import net
 import tasks
-import ./harness { Client, Server, Setup, check, framed, text_reply }
+import ./harness { Client, Server, Setup, check, text_reply }
 
-const www_query = concat([['Q', 0, 0, 0, 7, 1], "www.example"])
+const www_query = harness.query("www.example", harness.ipv4_code)
 const large_name_count = 500_000
 
 // In zone 1, www.example is 192.0.2.1, and in zone 2 it's 192.0.2.2.
@@ -42,15 +42,7 @@ fn ask_over_udp(client: Client) -> u8 {
 }
 
 fn ask_over_tcp(connection: net.Conn) -> u8 {
-  connection.add(framed(www_query))
-  var received = List<u8>()
-  while received.size < 14 {
-    received.extend(
-      tasks.limit_waits(10s, () => connection.next()) else panic("a stream is closed")
-    )
-  }
-
-  zone_number_in(received[2..])
+  zone_number_in(harness.exchange(connection, www_query) else panic("a stream is closed"))
 }
 
 // Set once the last signal has been sent.

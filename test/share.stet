@@ -14,7 +14,7 @@ fn start_server(options: List<Text> = []) -> Server {
 }
 
 fn is_answered(connection: net.Conn) -> Bool {
-  harness.is_answered(connection, "www", text_reply("hi")) catch _ { false }
+  harness.is_answered(connection, "www", text_reply("hi"))
 }
 
 // Opens a connection from each address, and returns those that are answered.
@@ -71,18 +71,10 @@ fn check_wider_prefix() {
   server.stop()
 }
 
-fn wait_for_slot(timeout: Duration) {
-  deadline = Clock.monotonic() + timeout
-  while not is_answered(connect_from("127.66.0.2")) {
-    check(Clock.monotonic() < deadline, "a connection makes way for its neighbor")
-    _ = tasks.sleep(500ms)
-  }
-}
-
 fn check_silent_network() {
   server = start_server()
   holders = take_slots(List.filled(200, "127.66.0.1"))
-  wait_for_slot(11s)
+  harness.wait_for_slot("127.66.0.2", "www", text_reply("hi"), 11s)
   check(holders.count(holder => is_answered(holder)) == share - 1, "only one has made way")
   server.stop()
 }
@@ -93,7 +85,7 @@ fn check_network_that_never_reads() {
   server = start_server()
   holders = take_slots(List.filled(200, "127.66.0.1"))
   for holder in holders { holder.add(framed(query("big")).repeat(3000)) }
-  wait_for_slot(20s)
+  harness.wait_for_slot("127.66.0.2", "www", text_reply("hi"), 20s)
   for holder in holders { Net.close(holder) }
   server.stop()
 }

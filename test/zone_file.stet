@@ -2,7 +2,7 @@
 // gives it a zone through a pipe.
 import file_details
 import io
-import ./harness { Server, Setup, check, framed }
+import ./harness { Server, Setup, check }
 
 const small_zone = "www.example ipv4 192.0.2.123\nmail.example ipv4 192.0.2.25\n"
 const small_reply: List<u8> = ['R', 0, 0, 0, 7, 0, 0, 4, 192, 0, 2, 123]
@@ -21,14 +21,8 @@ fn setup(zone: Str) -> Setup { Setup { zone, keeps_reports: true } }
 
 // Returns the reply for www.example.
 fn ask() -> List<u8> {
-  connection = harness.connect()
-  connection.add(framed(concat([['Q', 0, 0, 0, 7, 1], "www.example"])))
-  var received = List<u8>()
-  while not (received.be16(0) is some(size) and received.size >= 2 + Int(size)) {
-    received.extend(connection.next() else panic("a stream is closed"))
-  }
-
-  copy received[2..]
+  harness.exchange(harness.connect(), harness.query("www.example", harness.ipv4_code))
+    else panic("a stream is closed")
 }
 
 fn check_sighup_during_start() {
