@@ -1,5 +1,5 @@
 // What the scripts in this folder share: the protocol is here, and the rest is in harness/.
-part harness/clients, harness/floods, harness/server, harness/versions
+part harness/clients, harness/floods, harness/memory, harness/server, harness/versions
 
 import exec
 import io

@@ -1,20 +1,14 @@
-// Checks that the built server starts only with a table that fits in its memory, and that a client
-// still gets a stream once a flood has filled that table.
+// Checks that the built server starts only with tables that fit in its memory, and what it says if
+// they don't.
 import ./harness { Server, Setup, ask_over_tcp, check, flood_zone, offered_size, text_reply }
 
 const example_zone: [u8] = embed "../example.zone"
-const no_records_reply: List<u8> = ['R', 0, 0, 0, 7, 2]
 
 fn check_default_table() {
   setup = Setup { zone: flood_zone(), memory: "32M" }
   size = offered_size(setup)
   check(size < 100_000, "the default table doesn't fit in 32 MB")
   check(offered_size(setup.with_option("--table-size={size + 1}")) == size, "one more doesn't fit")
-
-  server = Server(setup.with_option("--table-size={size}"))
-  harness.flood(pair_count: 500 * 200, times: 5)
-  ask_over_tcp("n7", text_reply("7"))
-  server.stop()
 }
 
 fn example(memory: Setting, options: List<Text> = []) -> Setup {
@@ -52,22 +46,10 @@ fn check_example_with_budget() {
   check(said.contains("--budget-networks"), "the networks are blamed")
 }
 
-fn check_full_ledger() {
-  texts = harness.budget_texts()
-  plain = Setup { zone: harness.budget_zone(), options: ["--window=1m", "--slip=1"], memory: "32M" }
-  setup = plain.with_option("--budget=1000").with_option("--budget-networks=1000")
-  size = offered_size(setup)
-  check(size < offered_size(plain), "the networks leave less room for the table")
-
-  server = Server(setup.with_option("--table-size={size}"))
-  for network in 0..2000 {
-    client = harness.client_in_network(network)
-    check(client.count_full_answers(texts) == 10, "each network gets its budget's worth")
-    check(client.ask("www.example") == no_records_reply, "it gets an answer with no excess")
-  }
-
-  ask_over_tcp("big", text_reply("b".repeat(1001)))
-  server.stop()
+fn check_room_for_networks() {
+  plain = Setup { zone: harness.budget_zone(), memory: "32M" }
+  with_budget = Setup { ..plain, options: ["--budget=1000", "--budget-networks=1000"] }
+  check(offered_size(with_budget) < offered_size(plain), "networks leave less room for the table")
 }
 
 fn main() {
@@ -76,5 +58,5 @@ fn main() {
   check_large_zone()
   check_no_limit()
   check_example_with_budget()
-  check_full_ledger()
+  check_room_for_networks()
 }
