@@ -2,7 +2,8 @@
 import tasks
 import server/scenarios { move_clock, udp_connect_to, wait }
 import ./scenes {
-  ask_from, no_such_name_reply, query, send, truncated_reply, with_server, www_reply,
+  ask_from, ipv6_code, no_such_name_reply, over_udp, query, send, text_code, truncated_reply,
+  with_server, www_reply,
 }
 
 with scenarios
@@ -50,6 +51,16 @@ test "another id, spelling, unknown name or port doesn't get around the limit" {
     expect send(query("made-up-1")) == no_such_name_reply
     udp_connect_to("other", 8090)
     expect send(query("made-up-2"), "other").is_empty()
+  })
+}
+
+test "names with the same answer share an allowance, even if that answer is no records" {
+  zone_text = "a.example ipv4 192.0.2.1\nb.example ipv4 192.0.2.1\nc.example ipv4 192.0.2.2\n"
+  with_server("--limit 1 --slip 1 --window 1m", zone_text, () => {
+    expect over_udp("a.example b.example c.example") == "192.0.2.1 truncated 192.0.2.2"
+    expect over_udp("a.example", text_code) == "no-records"
+    expect over_udp("c.example", ipv6_code) == "truncated"
+    expect over_udp("d.example") == "no-such-name"
   })
 }
 

@@ -1,7 +1,8 @@
 // Scenes of starting and stopping.
-import server/scenarios { checkpoint, send_sigterm }
+import server/scenarios { checkpoint, send_sigterm, write_file }
 import ./scenes {
-  ask_from, framed, over_udp, query, run_to_exit, send, with_machine, with_server, www_reply,
+  ask_from, framed, over_udp, query, run_to_exit, send, set_memory, with_machine, with_server,
+  www_reply,
 }
 
 with scenarios
@@ -53,6 +54,24 @@ test "the server runs with the smallest and the largest of every option" {
   )
   with_server(options, () => {
     for _ in 0..2 { expect send(query("www")) == www_reply }
+  })
+}
+
+// Returns the one line that's reported by a server whose table is too large for any machine.
+fn only_fault(port: Int) -> Text {
+  result = run_to_exit("--table-size 1000000000", port)
+  expect result.exit_code == 2
+  [line] = result.stderr.lines() else panic("one fault is reported")
+  copy line
+}
+
+test "a start reports only its first fault: the port, then the zone, and then the memory" {
+  with_machine("a.example mx 1\n", () => {
+    set_memory(256 << 20)
+    expect only_fault(port: 0).contains("--listen can't have port 0")
+    expect only_fault(port: 8090).contains("line 1: ")
+    write_file("zone", "a.example ipv4 192.0.2.1\n")
+    expect only_fault(port: 8090).ends_with("--table-size can be at most 213411")
   })
 }
 

@@ -11,12 +11,14 @@ import ./main
 pub const usual_zone = "www ipv4 192.0.2.1\nmail ipv4 192.0.2.2\n"
 pub const www_reply: List<u8> = ['R', 0, 0, 0, 7, 0, 0, 4, 192, 0, 2, 1]
 pub const no_such_name_reply: List<u8> = ['R', 0, 0, 0, 7, 1]
+const no_records_reply: List<u8> = ['R', 0, 0, 0, 7, 2]
 pub const truncated_reply: List<u8> = ['R', 0, 0, 0, 7, 3]
 
 pub const reloaded = "resolver: reloaded the zone"
 pub const not_reloaded = "resolver: the reload failed, so the old zone stays: "
 
 pub const ipv4_code: u8 = 1
+pub const ipv6_code: u8 = 2
 pub const text_code: u8 = 3
 
 // Runs `scene` on a machine that has the file "zone", and no server yet.
@@ -81,6 +83,7 @@ pub fn ask_from(addresses: [Str], packet: List<u8> = query("www")) -> List<(Text
 // Returns an address as it's written, a text, or a word for any other reply.
 pub fn described(reply: [u8]) -> Text {
   if reply == no_such_name_reply { return "no-such-name" }
+  if reply == no_records_reply { return "no-records" }
   if reply == truncated_reply { return "truncated" }
   expect reply[..6] == www_reply[..6] and reply.be16(6) == u16(reply.size - 8)
   if reply.size == 12 {

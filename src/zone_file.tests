@@ -71,6 +71,18 @@ test "a bad zone file stops the server from starting, and its line is named" {
   })
 }
 
+test "a file's first fault is reported, and a byte order mark is allowed only at its start" {
+  line_a = "a.example ipv4 192.0.2.1\n"
+  with_server("", small_zone, () => {
+    expect_bad_file(concat([line_a, "# ", [0xff], "\n"]), ["line 2: the line isn't valid UTF-8"])
+    expect_bad_file("{line_a}\u{feff}b.example ipv4 192.0.2.2\n", [
+      "line 2: a name is up to 255 letters",
+    ])
+    expect_bad_file("\u{feff}", ["line 1: the line has no ending"])
+    expect_bad_file("a.example mx 1\n# end", ["line 1: the type must be ipv4, ipv6 or text"])
+  })
+}
+
 test "a file that's cut short is refused, unless that's exactly between two lines" {
   with_server("", small_zone, () => {
     for size in 1..small_zone.size {

@@ -2,6 +2,7 @@
 part harness/clients, harness/floods, harness/memory, harness/server, harness/versions
 
 import exec
+import file_details
 import io
 import net
 import settings

@@ -3,8 +3,9 @@
 import net
 import tasks
 import ./harness {
-  Server, Setup, ask_over_tcp, check, check_streams, connect_from, flood_zone, framed, large_texts,
-  lines, query, start_with_largest_table, text_of, text_reply,
+  Server, Setup, ask_over_tcp, check, check_streams, connect, connect_from, flood_zone, framed,
+  large_texts, lines, query, small_reply, small_zone, start_with_largest_table, text_of, text_reply,
+  www_over_tcp,
 }
 
 // A second record doubles the room for an answer, so each name takes the most that it can.
@@ -68,7 +69,21 @@ fn check_refused_reloads() {
   server.stop()
 }
 
+fn check_line_that_only_the_start_takes() {
+  zone = "{small_zone(1)}{"#".repeat(200_000)}\n"
+  var server =
+    Server(Setup { zone, options: ["--table-size=100"], memory: "32M", keeps_reports: true })
+  check(www_over_tcp(connect()) == small_reply(1), "the start takes a line of any length")
+  server.send_sighup()
+  report = server.next_report()
+  check(report.contains("the reload failed"), "the same file is refused, and not: {report}")
+  check(report.contains("line 2 is too long"), "the line is named, and not: {report}")
+  check(www_over_tcp(connect()) == small_reply(1), "the old zone stays")
+  server.stop()
+}
+
 fn main() {
   check_reloads()
   check_refused_reloads()
+  check_line_that_only_the_start_takes()
 }

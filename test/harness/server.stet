@@ -3,6 +3,9 @@ part of harness
 
 pub const reloaded = "resolver: reloaded the zone"
 
+// The zone is in the file "zone", in a file that "zone" links to, or on standard input.
+pub type Source = file | link | pipe
+
 // How a script wants its server. It listens on the script's own port.
 pub data Setup {
   zone: Text,
@@ -10,7 +13,7 @@ pub data Setup {
   host: Text = "127.0.0.1",
   memory: Setting? = none,  // STET_MEMORY
   max_files: Int? = none,
-  is_piped: Bool = false,  // The zone comes through standard input, and not in the file "zone".
+  source: Source = :file,
   keeps_reports: Bool = false,  // Its log is for `next_report`, and doesn't join the script's.
 }
 
@@ -29,9 +32,14 @@ pub fn Server.new(setup: Setup) -> Server {
 
 // Returns at once, while the server is still starting.
 pub fn Server.launch(setup: Setup) -> Server {
-  if not setup.is_piped { io.save("zone", setup.zone) }
+  match setup.source {
+    :file => io.save("zone", setup.zone)
+    :link => link_zone_to("first", setup.zone)
+    :pipe => {}
+  }
+
   :started(child) = exec.start(setup.command(), setup.start()) else panic("the server didn't start")
-  if setup.is_piped {
+  if setup.source is :pipe {
     pipe = Exec.stream(child, :input) else panic("the input is a pipe")
     pipe.add(setup.zone)
     Net.close(pipe)
@@ -40,8 +48,15 @@ pub fn Server.launch(setup: Setup) -> Server {
   Server { child, log: LineReader(4096) }
 }
 
+// Saves `zone` as the file `target`, and renames a symbolic link to that over "zone".
+pub fn link_zone_to(target: Path, zone: Str) {
+  io.save(target, zone)
+  file_details.make_symlink(target, "link")
+  io.rename("link", "zone")
+}
+
 fn Setup.command(self) -> exec.Command {
-  zone_path = if @is_piped { "/dev/stdin" } else { "zone" }
+  zone_path = if @source is :pipe { "/dev/stdin" } else { "zone" }
   arguments: List<Text> = ["--listen={@host}:{port()}", "--zone={zone_path}"]
   exec.any_program(Env.get("PROGRAM") else panic("PROGRAM isn't set"), arguments + @options)
 }
@@ -56,7 +71,7 @@ fn Setup.start(self) -> exec.Start {
     start.limits.push(exec.ResourceLimit { resource: :files, soft: count, hard: count })
   }
 
-  if @is_piped {
+  if @source is :pipe {
     start.input = :pipe
     start.input_permit = exec.any_input()
   }
