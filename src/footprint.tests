@@ -4,7 +4,7 @@ import ./budgets { Budgets, RangeBudget }
 import ./network { Prefixes }
 import ./scenes { run_to_exit, set_memory, with_machine }
 import ./tally { Rule }
-import ./zone
+import ./zone_file
 
 with scenarios
 
@@ -39,7 +39,7 @@ test "a count takes what README.md says" {
 }
 
 test "README.md's example adds up, to the byte" {
-  records = zone.parse(example_zone.utf8_lossy())
+  records = zone_file.parse(example_zone.utf8_lossy())
   expect zone_bytes(records) == 1812
   needed = 2 * (1_048_576 + 1812 + 100_000 * 624)
   expect largest_table_size(needed, records, default_policy()) == 100_000
@@ -49,11 +49,11 @@ test "README.md's example adds up, to the byte" {
 test "no size will do unless there's room for one count" {
   (memory, expected) =
     each((0, none), (2 * (1_048_576 + 623), none), (2 * (1_048_576 + 624), some(1)))
-  expect largest_table_size(memory, zone.parse("\n"), default_policy()) == expected
+  expect largest_table_size(memory, zone_file.parse("\n"), default_policy()) == expected
 }
 
 test "README.md's example with a budget adds up, to the byte" {
-  records = zone.parse(example_zone.utf8_lossy())
+  records = zone_file.parse(example_zone.utf8_lossy())
   policy = default_policy(Budgets(each(0, 0x7fff_ffff)))
   needed = 2 * (1_048_576 + 1812 + 100_000 * 624 + 10_000 * 1536)
   expect largest_table_size(needed, records, policy) == 100_000
@@ -64,9 +64,9 @@ test "too many networks leave no room for a table, but only if there's a budget"
   max_networks = each(100_000_000, Int.max_value() / 1536, Int.max_value())
   (memory, expected) = each((0, none), (256 << 20, some(213_412)))
   policy = Policy { ..default_policy(), max_networks }
-  expect largest_table_size(memory, zone.parse("\n"), policy) == expected
+  expect largest_table_size(memory, zone_file.parse("\n"), policy) == expected
   with_budget = Policy { ..policy, budgets: Budgets(1) }
-  expect largest_table_size(memory, zone.parse("\n"), with_budget) is none
+  expect largest_table_size(memory, zone_file.parse("\n"), with_budget) is none
 }
 
 test "each range after the first 100 takes 1024 bytes" {
@@ -80,18 +80,18 @@ test "each range after the first 100 takes 1024 bytes" {
 
   policy = default_policy(Budgets(none, chosen))
   needed = 2 * (1_048_576 + 624 + bytes)
-  expect largest_table_size(needed, zone.parse("\n"), policy) == 1
-  expect largest_table_size(needed - 1, zone.parse("\n"), policy) is none
+  expect largest_table_size(needed, zone_file.parse("\n"), policy) == 1
+  expect largest_table_size(needed - 1, zone_file.parse("\n"), policy) is none
 }
 
 test "a reload has room for what could start, if both zones fit in three quarters of the memory" {
-  records = zone.parse(example_zone.utf8_lossy())
+  records = zone_file.parse(example_zone.utf8_lossy())
   others = 1_048_576 + 100_000 * 624
   expect room_for_reload(2 * (others + 1812), records, default_policy()) == 1812
   expect room_for_reload(2 * (others + 1812), records, default_policy(Budgets(0))) < 0
 
   // Each of these 10,000 names is reckoned at 512 + 3 × (6 + 7) bytes.
-  large = zone.parse(List.filled_by(10_000, n => "n{n.zero_pad(5)} ipv4 192.0.2.1\n").join(""))
+  large = zone_file.parse(List.filled_by(10_000, n => "n{n.zero_pad(5)} ipv4 192.0.2.1\n").join(""))
   policy = Policy { ..default_policy(), max_entries: 1 }
   expect room_for_reload(16 << 20, large, policy) == (12 << 20) - 5_510_000 - 1_048_576 - 624
   expect room_for_reload(32 << 20, large, policy) == (16 << 20) - 1_048_576 - 624

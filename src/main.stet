@@ -10,7 +10,6 @@ import ./footprint
 import ./ledger { NetworkCount }
 import ./limiter { Limiter, Policy, TableSize }
 import ./network { Ipv4Prefix, Ipv6Prefix, Prefixes }
-import ./one_version
 import ./reload
 import ./served { Served }
 import ./shares { Shares }
@@ -18,6 +17,7 @@ import ./spending { Budget, WindowLength }
 import ./stream
 import ./tally { Rule, SlipRatio }
 import ./zone { Zone }
+import ./zone_file
 
 // These two bounds are the widest that rate_limit allows.
 const max_exact_limit = 4096
@@ -80,7 +80,7 @@ claim before datagrams.serve(_, given) inside serve_datagrams {
 // The server listens only if the zone, a full table and a full ledger fit in half of the memory.
 claim before net.listen_udp {
   last footprint.process_memory returned some(memory)
-    and last zone.parse returned records
+    and last zone_file.parse returned records
     and any cli.read<Options>(_, _, _, _, _) returned options {
       footprint.fits(memory, records, options.limiting.policy())
     }
@@ -94,18 +94,18 @@ claim before Disk.open { net.Reload.wait called }
 claim before listener.serve { net.Reload.wait called }
 
 // Files are read only by the two functions that check for a write meanwhile.
-claim never uses files except [one_version.read_bytes, reload.read_zone]
+claim never uses files except [zone_file.read_bytes, zone_file.read_for_reload]
 
 // No other table or ledger is ever made.
 claim before Limiter.new(policy, _) {
   last footprint.process_memory returned some(memory)
-    and last zone.parse returned records
+    and last zone_file.parse returned records
     and footprint.fits(memory, records, policy)
 }
 
 // The first zone that's served is the one that was found to fit, and only a reload replaces it.
 claim before served.Holder.new(first) {
-  last zone.parse returned records and identical(first, records)
+  last zone_file.parse returned records and identical(first, records)
 }
 
 claim never uses Served.replace except [reload.reload]
@@ -137,7 +137,7 @@ fn main() -> u8 {
   }
 
   zone_path = options.zone.path()
-  records = zone.parse(one_version.read_bytes(zone_path)) catch e {
+  records = zone_file.read_at_start(zone_path) catch e {
     return io.report(2, "resolver: can't load the zone: {e}")
   }
 

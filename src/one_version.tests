@@ -2,9 +2,9 @@
 import cores
 import system { FakeDisk }
 import tasks
-import ./reload
 import ./wire { Query }
 import ./zone { Zone }
+import ./zone_file
 
 with Fs, Disk, FileInfo, FileControl = FakeDisk.new()
 
@@ -66,8 +66,8 @@ type Occasion = start | reload
 // The start has the core to itself, so it's made to let the change take its turns.
 fn Occasion.read(self) -> Zone {
   match self {
-    :start => zone.parse(cores.without_blocking(() => read_bytes("zone")))
-    :reload => reload.read_zone("zone", memory: 1 << 30, room: 1 << 20)
+    :start => cores.without_blocking(() => zone_file.read_at_start("zone"))
+    :reload => zone_file.read_for_reload("zone", memory: 1 << 30, room: 1 << 20)
   }
 }
 

@@ -7,7 +7,6 @@ import ./scenes {
   described, framed, launch, not_reloaded, over_tcp, over_udp, query, reload_with, reloaded,
   report_of_sighup, send, text_code, with_machine, with_server,
 }
-import ./zone
 
 with scenarios
 
@@ -20,7 +19,7 @@ const second_zone =
 
 // Just enough for the first zone and a table of 1000 counts.
 fn tight_memory() -> Int {
-  records = zone.parse(first_zone) catch _ { panic("a test's zone is valid") }
+  records = zone_file.parse(first_zone) catch _ { panic("a test's zone is valid") }
   2 * (1_048_576 + footprint.zone_bytes(records) + 1000 * 624)
 }
 

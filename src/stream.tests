@@ -2,6 +2,7 @@
 import fake_net
 import server/scenarios { wait, write_bytes }
 import ./scenes { framed, no_such_name_reply, query, send, truncated_reply, with_server, www_reply }
+import ./zone_file
 
 with scenarios
 
@@ -66,7 +67,7 @@ fn network_of(socket: net.ConnId) -> Addr {
 }
 
 fn serve_few() -> u8 {
-  records = zone.parse("big text {largest_text}\n") catch _ { return 2 }
+  records = zone_file.parse("big text {largest_text}\n") catch _ { return 2 }
   few = listener.Options { ..options, max_connections: slot_count }
   with Served = served.Holder(records), Slots = Shares(few.effective_max_connections()) {
     has_listened = listener.serve(

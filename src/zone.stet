@@ -1,4 +1,5 @@
-// Reads a zone file, which has a `NAME TYPE VALUE` on each line, and answers queries from it.
+// Builds a zone from lines of `NAME TYPE VALUE`, and answers queries from it. zone_file.stet gets
+// those lines from the file.
 import addr
 import ./wire { Answer, Query, RecordType }
 
@@ -129,21 +130,6 @@ pub fn Draft.finish(take self) -> Zone fails BadLine | EmptyFile {
 pub spec fn has_whole_lines(bytes: [u8]) -> Bool {
   bytes.last() == '\n'
     and every at in 0..bytes.size - 1 { bytes[at] != '\r' or bytes[at + 1] == '\n' }
-}
-
-pub fn parse(contents: [u8]) -> Zone fails BadLine | EmptyFile {
-  claim if succeeds { has_whole_lines(contents) }
-
-  var draft = Draft(), start = 0
-  while start < contents.size {
-    invariant if start == 0 { draft.line_count == 0 } else { has_whole_lines(contents[..start]) }
-
-    end = if contents[start..].find('\n') is some(at) { start + at + 1 } else { contents.size }
-    draft.add_line(contents[start..end])
-    start = end
-  }
-
-  draft.finish()
 }
 
 pub fn Zone.answer(self, query: Query) -> read Answer {

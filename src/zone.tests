@@ -1,3 +1,5 @@
+import ./zone_file { parse }
+
 fn look_up(text: Str, record_type: RecordType, name: Str) -> List<u8> {
   zone = parse(text)
   copy zone.answer(Query { id: 0, record_type, name }).bytes
