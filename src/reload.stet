@@ -35,7 +35,11 @@ fn reload(path: Path, memory: Int, policy: Policy) {
 }
 
 // Until this is called SIGHUP ends the process. After it, each is kept for `on_each_sighup`.
-pub fn catch_sighup() { _ = Reload.wait(-1) }
+pub fn catch_sighup() {
+  // The first `wait` is what catches it. That waits until more signals than its argument have
+  // arrived, so with -1 it returns at once.
+  _ = Reload.wait(-1)
+}
 
 // Returns when the task is canceled. A signal that comes during a reload gets another.
 pub fn on_each_sighup(path: Path, memory: Int, policy: Policy) {

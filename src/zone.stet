@@ -13,13 +13,13 @@ pub type Zone {
   // The bytes in each set's name and answer are added up as they come, since a reload asks often.
   claim @content_size == @sets.map((key, set) => key.0.size + set.answer.bytes.size).sum()
 
-// The records of one name and type, in the file's order, and the line that has the first.
-type RecordSet { line_number: Int, answer: Answer }
+// The records of one name and type, in the file's order.
+type RecordSet { first_line_number: Int, answer: Answer }
 
 pub table Problem  | message: Literal {
   no_ending        | "the line has no ending, so the file may have been cut short"
   stray_cr         | "a CR is allowed only right before a line feed"
-  no_ending_but_cr | "the line has no ending, and a CR is allowed only right before a line feed"
+  no_ending_and_cr | "the line has no ending, and a CR is allowed only right before a line feed"
   not_utf8         | "the line isn't valid UTF-8"
   missing_field    | "expected NAME TYPE VALUE"
   bad_name         | "a name is up to 255 letters, digits, - and _, with single dots between them"
@@ -45,10 +45,13 @@ EmptyFile is Shown {
 type Record { name: Text, record_type: RecordType, value: List<u8> }
 
 // The ending is judged first, since a file may be cut in the middle of a character.
+//
+// A line that has a CR and no ending may be a whole file whose lines end in CR alone, or a CR LF
+// that was cut in two. The server can't tell which, so that message names both faults.
 fn decode_line(line: [u8]) -> Str fails Problem {
   content = line.strip_suffix("\r\n")
     else line.strip_suffix("\n")
-    else fail if line.has('\r') { :no_ending_but_cr } else { :no_ending }
+    else fail if line.has('\r') { :no_ending_and_cr } else { :no_ending }
   if content.has('\r') { fail :stray_cr }
   content.utf8() else fail :not_utf8
 }
@@ -78,8 +81,10 @@ fn parse_record(line: Str) -> Record fails Problem {
   Record { name, record_type, value }
 }
 
-// Returns the line of the set's first record if there's no room for this one in its reply.
-fn Zone.add(edit self, record: Record, line_number: Int) -> Int? {
+// A name and type have more records than fit in a reply.
+type SetTooLarge { first_line_number: Int }
+
+fn Zone.add(edit self, record: Record, line_number: Int) fails SetTooLarge {
   key = (record.name, record.record_type)
   earlier_size = if @sets.get(key) is some(set) {
     record.name.size + set.answer.bytes.size
@@ -88,17 +93,21 @@ fn Zone.add(edit self, record: Record, line_number: Int) -> Int? {
   }
 
   @names.add(record.name)
-  edit set = @sets.get_or_insert(key, RecordSet { line_number, answer: Answer() })
+  edit set =
+    @sets.get_or_insert(key, RecordSet { first_line_number: line_number, answer: Answer() })
   is_added = set.answer.add_record(record.value)
   @content_size += record.name.size + set.answer.bytes.size - earlier_size
-  if is_added { none } else { set.line_number }
+  if not is_added {
+    fail SetTooLarge { first_line_number: set.first_line_number }
+  }
 }
 
 // Builds a zone a line at a time, and keeps little else, so a large file needn't be in memory.
 pub type Draft {
   pub readonly so_far: Zone = Zone {},
   pub readonly line_count: Int = 0,
-  first_too_large: Int? = none,  // It's reported only if no line is bad in itself.
+  // The first line of any set that's too large. It's reported only if no line is bad in itself.
+  first_too_large: Int? = none,
 }
 
 pub fn Draft.new() -> Draft { Draft {} }
@@ -112,8 +121,8 @@ pub fn Draft.add_line(edit self, written: [u8]) fails BadLine {
   line = (if @line_count == 1 { text.trim_prefix(byte_order_mark) } else { text }).trim()
   if line.is_empty() or line.starts_with("#") { return }
   record = parse_record(line) catch problem { fail BadLine { line_number: @line_count, problem } }
-  if @so_far.add(record, @line_count) is some(too_large) {
-    @first_too_large = min(@first_too_large else too_large, too_large)
+  @so_far.add(record, @line_count) catch SetTooLarge { first_line_number } {
+    @first_too_large = min(@first_too_large else first_line_number, first_line_number)
   }
 }
 
