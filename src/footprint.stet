@@ -89,6 +89,20 @@ pub fn largest_table_size(memory: Int, zone: Zone, policy: Policy) -> TableSize?
   TableSize.of((room - network_count * bytes_per_network) / count_bytes(policy.rule.limit))
 }
 
+// Returns what to tell the operator if `policy`'s tables don't fit.
+pub fn why_table_is_too_large(memory: Int, zone: Zone, policy: Policy) -> LogLine? {
+  half: LogLine = if policy.budgets.is_any_set() {
+    "what --budget-networks leaves of half of the memory"
+  } else {
+    "half of the memory"
+  }
+
+  largest = largest_table_size(memory, zone, policy)
+    else return "no --table-size would fit, with the zone, in {half}"
+  if policy.max_entries <= largest { return none }
+  "to fit in {half}, --table-size can be at most {largest}"
+}
+
 // A reload holds both zones for a while, and may go up to three quarters of the memory for that.
 // The figures here and a stream's are cautious enough to spare that much, but not the whole.
 pub spec fn may_replace(memory: Int, zone: Zone, earlier: Zone, policy: Policy) -> Bool {
