@@ -1,3 +1,4 @@
+// Starts the server. The claims about the whole program follow, since Stet takes them only here.
 import cli
 import io
 import net
@@ -12,66 +13,6 @@ import ./served { Served }
 import ./shares { Shares }
 import ./stream
 import ./zone_file
-
-// The loop that asks the limiter is the only code that sends a datagram.
-claim never uses Udp except [net.listen_udp, datagrams.serve]
-
-// A limiter's secret is 16 bytes from the system's random source, so a forger can't aim at a count.
-claim before Limiter.new(_, secret) { last Random.bytes returned drawn and secret[..] == drawn }
-
-// The loop is given that limiter.
-claim before datagrams.serve(_, given) inside serve_datagrams {
-  last Limiter.new returned made and identical(given, made)
-}
-
-// The server listens only if the zone, a full table and a full ledger fit in half of the memory.
-claim before net.listen_udp {
-  last footprint.process_memory returned some(memory)
-    and last zone_file.parse returned records
-    and any cli.read<Options>(_, _, _, _, _) returned options {
-      footprint.fits(memory, records, options.limiting.policy())
-    }
-}
-
-claim before listener.serve { net.listen_udp called }
-
-// SIGHUP is caught before the server reads its options or any file, or says that it's listening.
-claim before cli.read { net.Reload.wait called }
-claim before Disk.open { net.Reload.wait called }
-claim before listener.serve { net.Reload.wait called }
-
-// Files are read only by the two functions that check for a write meanwhile.
-claim never uses files except [zone_file.read_bytes, zone_file.read_for_reload]
-
-// No other table or ledger is ever made.
-claim before Limiter.new(policy, _) {
-  last footprint.process_memory returned some(memory)
-    and last zone_file.parse returned records
-    and footprint.fits(memory, records, policy)
-}
-
-// The first zone that's served is the one that was found to fit, and only a reload replaces it.
-claim before served.Holder.new(first) {
-  last zone_file.parse returned records and identical(first, records)
-}
-
-claim never uses Served.replace except [reload.reload]
-
-// A reload goes by the same memory and options as the start did.
-claim before reload.on_each_sighup(_, memory, policy) {
-  last footprint.process_memory returned some(found)
-    and memory == found
-    and any cli.read<Options>(_, _, _, _, _) returned options {
-      identical(policy, options.limiting.policy())
-    }
-}
-
-// A reload can't renew an allowance or a budget, since only the UDP loop makes a limiter, once.
-claim never uses Limiter.new except [serve_datagrams]
-claim before Limiter.new inside serve_datagrams { Limiter.new never called }
-
-// Nothing answers on a stream without first counting it in its network's share.
-claim never uses stream.answer_queries except [stream.serve_client]
 
 // The exit code is 2 for a bad option or zone file at the start, or a table that doesn't fit, and 1
 // for any other failure.
@@ -121,3 +62,73 @@ fn serve_datagrams(socket: net.Socket, policy: Policy) {
   datagrams.serve(socket, edit limiter)
   if not tasks.is_canceled() { tasks.quit(io.report(1, "resolver: the UDP socket failed")) }
 }
+
+// --- Claims about the limiter ---
+
+// The loop that asks the limiter is the only code that sends a datagram.
+claim never uses Udp except [net.listen_udp, datagrams.serve]
+
+// A limiter's secret is 16 bytes from the system's random source, so a forger can't aim at a count.
+claim before Limiter.new(_, secret) { last Random.bytes returned drawn and secret[..] == drawn }
+
+// The loop is given that limiter.
+claim before datagrams.serve(_, given) inside serve_datagrams {
+  last Limiter.new returned made and identical(given, made)
+}
+
+// A reload can't renew an allowance or a budget, since only the UDP loop makes a limiter, once.
+claim never uses Limiter.new except [serve_datagrams]
+claim before Limiter.new inside serve_datagrams { Limiter.new never called }
+
+// --- Claims about memory ---
+
+// The server listens only if the zone, a full table and a full ledger fit in half of the memory.
+claim before net.listen_udp {
+  last footprint.process_memory returned some(memory)
+    and last zone_file.parse returned records
+    and any cli.read<Options>(_, _, _, _, _) returned options {
+      footprint.fits(memory, records, options.limiting.policy())
+    }
+}
+
+claim before listener.serve { net.listen_udp called }
+
+// No other table or ledger is ever made.
+claim before Limiter.new(policy, _) {
+  last footprint.process_memory returned some(memory)
+    and last zone_file.parse returned records
+    and footprint.fits(memory, records, policy)
+}
+
+// A reload goes by the same memory and options as the start did.
+claim before reload.on_each_sighup(_, memory, policy) {
+  last footprint.process_memory returned some(found)
+    and memory == found
+    and any cli.read<Options>(_, _, _, _, _) returned options {
+      identical(policy, options.limiting.policy())
+    }
+}
+
+// --- Claims about the zone ---
+
+// Files are read only by the two functions that check for a write meanwhile.
+claim never uses files except [zone_file.read_bytes, zone_file.read_for_reload]
+
+// The first zone that's served is the one that was found to fit, and only a reload replaces it.
+claim before served.Holder.new(first) {
+  last zone_file.parse returned records and identical(first, records)
+}
+
+claim never uses Served.replace except [reload.reload]
+
+// --- Claims about SIGHUP ---
+
+// SIGHUP is caught before the server reads its options or any file. So it's caught before the
+// server says that it's listening too, which by the claims about memory comes after the options.
+claim before cli.read { net.Reload.wait called }
+claim before Disk.open { net.Reload.wait called }
+
+// --- Claims about streams ---
+
+// Nothing answers on a stream without first counting it in its network's share.
+claim never uses stream.answer_queries except [stream.serve_client]
