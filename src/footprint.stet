@@ -67,13 +67,28 @@ fn largest_ledger(policy: Policy) -> Int {
   if policy.budgets.is_any_set() { policy.max_networks } else { 0 }
 }
 
-// Whether the zone, a full table and a full ledger, with every count and network at its largest,
-// fit in half of `memory`.
-pub spec fn fits(memory: Int, zone: Zone, policy: Policy) -> Bool {
+// The claims' own sum, with every count and network at its largest. It's kept apart from the code's
+// so that a slip in either fails a proof. A new part goes here and in `fixed_bytes`.
+spec fn total_bytes(zone: Zone, policy: Policy) -> Int {
   table_bytes = policy.max_entries * count_bytes(policy.rule.limit)
   ledger_bytes = largest_ledger(policy) * bytes_per_network
-  2 * (program_bytes + range_bytes(policy) + zone_bytes(zone) + table_bytes + ledger_bytes)
-    <= memory
+  program_bytes + range_bytes(policy) + zone_bytes(zone) + table_bytes + ledger_bytes
+}
+
+// Whether the zone, a full table and a full ledger fit in half of `memory`.
+pub spec fn fits(memory: Int, zone: Zone, policy: Policy) -> Bool {
+  2 * total_bytes(zone, policy) <= memory
+}
+
+// A reload holds both zones for a while, and may go up to three quarters of the memory for that.
+// The figures here and a stream's are cautious enough to spare that much, but not the whole.
+pub spec fn may_replace(memory: Int, zone: Zone, earlier: Zone, policy: Policy) -> Bool {
+  fits(memory, zone, policy) and 4 * (total_bytes(zone, policy) + zone_bytes(earlier)) <= 3 * memory
+}
+
+// All but the zone and the table. A large --budget-networks can make it too large for an Int.
+fn fixed_bytes(policy: Policy) -> i128 {
+  program_bytes + i128(range_bytes(policy)) + i128(largest_ledger(policy)) * bytes_per_network
 }
 
 // Returns the largest that fits with the rest of `policy`, or none if not even one count would.
@@ -83,10 +98,9 @@ pub fn largest_table_size(memory: Int, zone: Zone, policy: Policy) -> TableSize?
       == (result is some(largest) and max_entries <= largest)
   }
 
-  room = memory / 2 - program_bytes - range_bytes(policy) - zone_bytes(zone)
-  network_count = largest_ledger(policy)
-  if network_count > room / bytes_per_network { return none }  // Their bytes might overflow.
-  TableSize.of((room - network_count * bytes_per_network) / count_bytes(policy.rule.limit))
+  room = i128(memory / 2 - zone_bytes(zone)) - fixed_bytes(policy)
+  if room < 0 { return none }
+  TableSize.of(Int(room) / count_bytes(policy.rule.limit))
 }
 
 // Returns what to tell the operator if `policy`'s tables don't fit.
@@ -103,17 +117,6 @@ pub fn why_table_is_too_large(memory: Int, zone: Zone, policy: Policy) -> LogLin
   "to fit in {half}, --table-size can be at most {largest}"
 }
 
-// A reload holds both zones for a while, and may go up to three quarters of the memory for that.
-// The figures here and a stream's are cautious enough to spare that much, but not the whole.
-pub spec fn may_replace(memory: Int, zone: Zone, earlier: Zone, policy: Policy) -> Bool {
-  table_bytes = policy.max_entries * count_bytes(policy.rule.limit)
-  ledger_bytes = largest_ledger(policy) * bytes_per_network
-  both_zones = zone_bytes(zone) + zone_bytes(earlier)
-  fits(memory, zone, policy)
-    and 4 * (program_bytes + range_bytes(policy) + both_zones + table_bytes + ledger_bytes)
-      <= 3 * memory
-}
-
 // Returns the most `zone_bytes` that a zone may have, if it's to replace `earlier`.
 pub fn room_for_reload(memory: Int, earlier: Zone, policy: Policy) -> Int {
   claim every zone: Zone {
@@ -121,11 +124,10 @@ pub fn room_for_reload(memory: Int, earlier: Zone, policy: Policy) -> Int {
   }
 
   three_quarters = memory - memory.ceil_div(4)
+  table_bytes = policy.max_entries * count_bytes(policy.rule.limit)
   min(memory.floor_div(2), three_quarters - zone_bytes(earlier))
-    - program_bytes
-    - range_bytes(policy)
-    - policy.max_entries * count_bytes(policy.rule.limit)
-    - largest_ledger(policy) * bytes_per_network
+    - table_bytes
+    - Int(fixed_bytes(policy))
 }
 
 // A reload holds one line of the file at a time, so even a comment has to fit.
