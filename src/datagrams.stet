@@ -1,10 +1,10 @@
 // Answers queries that arrive over UDP, where a sender's address may be forged.
 import addr { Addr }
 import net
+import ./count { Verdict }
 import ./limiter { Limiter }
 import ./served { Served }
 import ./spending { Exchange }
-import ./tally { Verdict }
 import ./wire
 import ./zone { Zone }
 
@@ -57,7 +57,7 @@ fn respond(
   // No datagram can set two servers answering each other.
   claim if result is some(reply) { wire.parse_query(reply) is none }
 
-  claim never panics except [tally.count_is_full]
+  claim never panics except [count.too_many_refusals]
 
   query = try wire.parse_query(packet)
   answer = zone.answer(query)
@@ -128,7 +128,7 @@ pub fn serve(socket: net.Socket, edit limiter: Limiter) {
 
   // Neither a datagram nor a reply that can't be sent ends the loop.
   claim last Udp.receive returned :closed | :canceled | :malformed
-  claim never panics except [tally.count_is_full]
+  claim never panics except [count.too_many_refusals]
 
   var packet = List<u8>()
   loop {

@@ -125,10 +125,17 @@ test "the window is timed from a datagram's arrival, and the date doesn't move i
   })
 }
 
-test "a full table forgets its oldest count" {
+test "a full table forgets the count that was least recently asked for" {
   with_server("--limit 1 --window 1m --table-size 1", () => {
     expect send(query("www")) == www_reply
     expect send(query("ftp")) == no_such_name_reply
     expect send(query("www")) == www_reply
+  })
+}
+
+test "a count that's asked for again outlasts a newer one that isn't" {
+  with_server("--limit 1 --window 1m --slip 1 --table-size 2", () => {
+    expect over_udp("www mail www ftp") == "192.0.2.1 192.0.2.2 truncated no-such-name"
+    expect over_udp("www mail") == "truncated 192.0.2.2"
   })
 }

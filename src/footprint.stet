@@ -6,9 +6,9 @@
 import rate_limit { WindowLimit }
 import runtime
 import unix { Machine }
+import ./count
 import ./limiter { Policy, TableSize }
 import ./spending
-import ./tally
 import ./zone { Zone }
 
 // What the process takes with an empty zone and table, and the pages that it has only partly used.
@@ -51,10 +51,10 @@ pub fn zone_bytes(zone: Zone) -> Int {
 
 // The most that one count can take, whatever it's asked and when.
 fn count_bytes(limit: WindowLimit) -> Int {
-  claim result >= bytes_per_count + bytes_per_group * tally.max_groups(limit)
+  claim result >= bytes_per_count + bytes_per_group * count.max_groups(limit)
 
   var room = 4
-  while room < tally.max_groups(limit) { room *= 2 }
+  while room < count.max_groups(limit) { room *= 2 }
   bytes_per_count + bytes_per_group * room
 }
 
@@ -70,7 +70,7 @@ fn largest_ledger(policy: Policy) -> Int {
 // The claims' own sum, with every count and network at its largest. It's kept apart from the code's
 // so that a slip in either fails a proof. A new part goes here and in `fixed_bytes`.
 spec fn total_bytes(zone: Zone, policy: Policy) -> Int {
-  table_bytes = policy.max_entries * count_bytes(policy.rule.limit)
+  table_bytes = policy.max_counts * count_bytes(policy.rule.limit)
   ledger_bytes = largest_ledger(policy) * bytes_per_network
   program_bytes + range_bytes(policy) + zone_bytes(zone) + table_bytes + ledger_bytes
 }
@@ -93,9 +93,9 @@ fn fixed_bytes(policy: Policy) -> i128 {
 
 // Returns the largest that fits with the rest of `policy`, or none if not even one count would.
 pub fn largest_table_size(memory: Int, zone: Zone, policy: Policy) -> TableSize? {
-  claim every max_entries: TableSize {
-    fits(memory, zone, Policy { ..policy, max_entries })
-      == (result is some(largest) and max_entries <= largest)
+  claim every max_counts: TableSize {
+    fits(memory, zone, Policy { ..policy, max_counts })
+      == (result is some(largest) and max_counts <= largest)
   }
 
   room = i128(memory / 2 - zone_bytes(zone)) - fixed_bytes(policy)
@@ -113,7 +113,7 @@ pub fn why_table_is_too_large(memory: Int, zone: Zone, policy: Policy) -> LogLin
 
   largest = largest_table_size(memory, zone, policy)
     else return "no --table-size would fit, with the zone, in {half}"
-  if policy.max_entries <= largest { return none }
+  if policy.max_counts <= largest { return none }
   "to fit in {half}, --table-size can be at most {largest}"
 }
 
@@ -124,7 +124,7 @@ pub fn room_for_reload(memory: Int, earlier: Zone, policy: Policy) -> Int {
   }
 
   three_quarters = memory - memory.ceil_div(4)
-  table_bytes = policy.max_entries * count_bytes(policy.rule.limit)
+  table_bytes = policy.max_counts * count_bytes(policy.rule.limit)
   min(memory.floor_div(2), three_quarters - zone_bytes(earlier))
     - table_bytes
     - Int(fixed_bytes(policy))

@@ -1,9 +1,9 @@
 import addr
 import server/scenarios
 import ./budgets { Budgets, RangeBudget }
+import ./count { Rule }
 import ./network { Prefixes }
 import ./scenes { run_to_exit, set_memory, with_machine }
-import ./tally { Rule }
 import ./zone_file
 
 with scenarios
@@ -16,7 +16,7 @@ fn default_policy(budgets: Budgets = Budgets()) -> Policy {
   Policy {
     prefixes: Prefixes { ipv4: 24, ipv6: 56 },
     rule: Rule { limit: limit_of(5), slip_ratio: 2 },
-    max_entries: 100_000,
+    max_counts: 100_000,
     budgets,
     max_networks: 10_000,
   }
@@ -92,7 +92,7 @@ test "a reload has room for what could start, if both zones fit in three quarter
 
   // Each of these 10,000 names is reckoned at 512 + 3 × (6 + 7) bytes.
   large = zone_file.parse(List.filled_by(10_000, n => "n{n.zero_pad(5)} ipv4 192.0.2.1\n").join(""))
-  policy = Policy { ..default_policy(), max_entries: 1 }
+  policy = Policy { ..default_policy(), max_counts: 1 }
   expect room_for_reload(16 << 20, large, policy) == (12 << 20) - 5_510_000 - 1_048_576 - 624
   expect room_for_reload(32 << 20, large, policy) == (16 << 20) - 1_048_576 - 624
 }

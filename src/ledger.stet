@@ -5,14 +5,14 @@ import ./budgets { Budgets }
 import ./recent
 import ./spending { Exchange, Spending, WindowLength }
 
-pub type NetworkCount = Int where it >= 1
+pub type LedgerSize = Int where it >= 1
 
 // A map's hash has a random seed, so a forger can't aim at one slot. The key is the network itself,
 // so no two ever share their spending.
 pub type Ledger {
   pub readonly budgets: Budgets,
   pub readonly window: WindowLength,
-  pub readonly max_networks: NetworkCount,
+  pub readonly max_networks: LedgerSize,
   networks: Lru<Addr, Spending>,
 }
   // It never remembers more than its configured number of networks.
@@ -25,7 +25,7 @@ pub type Ledger {
 
   claim recent.is_sized(@networks, @max_networks)
 
-pub fn Ledger.new(budgets: Budgets, window: WindowLength, max_networks: NetworkCount) -> Ledger {
+pub fn Ledger.new(budgets: Budgets, window: WindowLength, max_networks: LedgerSize) -> Ledger {
   claim result.networks.entries.is_empty()
 
   Ledger { budgets, window, max_networks, networks: Lru.new(max_networks, max_weight: 0) }

@@ -8,7 +8,7 @@ fn Ledger.ask(edit self, network: u32, excess: Int = 100) -> Bool {
   has_room
 }
 
-fn new_ledger(max_networks: NetworkCount) -> Ledger { Ledger(Budgets(100), 1m, max_networks) }
+fn new_ledger(max_networks: LedgerSize) -> Ledger { Ledger(Budgets(100), 1m, max_networks) }
 
 test "a flood that's refused keeps its spending while other networks come and go" {
   var ledger = new_ledger(2)

@@ -1,14 +1,14 @@
-// Decides which answers are sent over UDP. Its table of counts has a tally for each network and
-// answer that was asked for lately, and its ledger has what each network has spent of its budget.
+// Decides which answers are sent over UDP. Its table has a count for each network and answer that
+// was asked for lately, and its ledger has what each network has spent of its budget.
 import addr { Addr }
 import lru { Lru }
 import siphash
 import ./budgets { Budgets }
-import ./ledger { Ledger, NetworkCount }
+import ./count { Rule, Count, Verdict }
+import ./ledger { Ledger, LedgerSize }
 import ./network { Prefixes }
 import ./recent
 import ./spending { Exchange }
-import ./tally { Rule, Tally, Verdict }
 import ./wire { Answer }
 
 pub type TableSize = Int where it >= 1
@@ -16,40 +16,38 @@ pub type TableSize = Int where it >= 1
 pub data Policy {
   prefixes: Prefixes,
   rule: Rule,
-  max_entries: TableSize,
+  max_counts: TableSize,
   budgets: Budgets,
-  max_networks: NetworkCount,
+  max_networks: LedgerSize,
 }
 
-pub type Limiter { policy: Policy, secret: [u8; 16], tallies: Lru<u64, Tally>, ledger: Ledger }
-  // The table never holds more than its configured number of entries.
-  claim @tallies.entries.size <= @policy.max_entries
+pub type Limiter { policy: Policy, secret: [u8; 16], counts: Lru<u64, Count>, ledger: Ledger }
+  // The table never holds more than its configured number of counts. Each is an entry's value.
+  claim @counts.entries.size <= @policy.max_counts
 
-  // No tally has ever let more than the limit through in one window.
-  claim every entry in @tallies.entries {
-    tally.is_never_flooded(entry.value.sent_at, @policy.rule)
-  }
+  // No count has ever let more than the limit through in one window.
+  claim every entry in @counts.entries { count.is_never_flooded(entry.value.sent_at, @policy.rule) }
 
-  // However large the limit is, there's a bound on what a tally remembers.
-  claim every entry in @tallies.entries { entry.value.is_small(@policy.rule) }
+  // However large the limit is, there's a bound on what a count remembers.
+  claim every entry in @counts.entries { entry.value.is_small(@policy.rule) }
 
-  claim every entry in @tallies.entries { entry.value.is_kept_by(@policy.rule) }
-  claim recent.is_sized(@tallies, @policy.max_entries)
+  claim every entry in @counts.entries { entry.value.is_kept_by(@policy.rule) }
+  claim recent.is_sized(@counts, @policy.max_counts)
 
   // The ledger has the policy's budgets and size, and the limit's window.
   claim identical(@ledger.budgets, @policy.budgets) and @ledger.max_networks == @policy.max_networks
   claim @ledger.window == @policy.rule.limit.per
 
-// `secret` has to be unpredictable, or a forger could make two tallies share a key.
+// `secret` has to be unpredictable, or a forger could make two counts share a key.
 pub fn Limiter.new(policy: Policy, secret: [u8; 16]) -> Limiter {
   claim identical(result.policy, policy)
     and result.secret == secret
-    and result.tallies.entries.is_empty()
+    and result.counts.entries.is_empty()
 
   Limiter {
     policy,
     secret,
-    tallies: Lru.new(policy.max_entries, max_weight: 0),
+    counts: Lru.new(policy.max_counts, max_weight: 0),
     ledger: Ledger(policy.budgets, policy.rule.limit.per, policy.max_networks),
   }
 }
@@ -59,7 +57,7 @@ fn Limiter.key_for(self, client: Addr, answer: Answer) -> u64 {
   siphash.siphash13(@secret, answer_hash, @policy.prefixes.network_of(client).bytes())
 }
 
-// Whether `verdict` is right for the tally that `before` had of this client's network and this
+// Whether `verdict` is right for the count that `before` had of this client's network and this
 // answer, and this limiter has recorded it there and in no other. If the network's budget has no
 // room for the answer, that's a refusal like any other.
 pub spec fn Limiter.follows(
@@ -72,12 +70,12 @@ pub spec fn Limiter.follows(
   verdict: Verdict,
 ) -> Bool {
   key = before.key_for(client, answer)
-  earlier = lru.value_of(before.tallies, key) else Tally.new()
+  earlier = lru.value_of(before.counts, key) else Count.new()
   in_full = Exchange { query_size, reply_size: answer.reply_size() }
   identical(@policy, before.policy)
     and @secret == before.secret
-    and recent.leaves_others_alone(@tallies, before.tallies, key)
-    and lru.value_of(@tallies, key) is some(later)
+    and recent.leaves_others_alone(@counts, before.counts, key)
+    and lru.value_of(@counts, key) is some(later)
     and if before.ledger.has_room(@policy.prefixes.network_of(client), in_full, now) {
       later.follows(earlier, @policy.rule, now, verdict)
     } else {
@@ -104,7 +102,7 @@ fn reply_size(answer: Answer, verdict: Verdict) -> Size {
   }
 }
 
-// A refusal counts as a use of its entry too, so a flood keeps its own tally in the table.
+// A refusal makes its count the most recent too, so a flood keeps its own count in the table.
 pub fn Limiter.judge(
   edit self,
   client: Addr,
@@ -125,20 +123,20 @@ pub fn Limiter.judge(
   has_room =
     @ledger.has_room(network, Exchange { query_size, reply_size: answer.reply_size() }, now)
   key = @key_for(client, answer)
-  index = recent.find_or_add(edit @tallies, key, Tally.new())
-  spec before = @tallies
-  edit count = @tallies.value(index)
+  index = recent.find_or_add(edit @counts, key, Count.new())
+  spec before = @counts
+  edit count = @counts.value(index)
   verdict = if has_room { count.judge(@policy.rule, now) } else { count.refuse(@policy.rule) }
-  proof lru.value_of_after_update(@tallies, before, index, key)
+  proof lru.value_of_after_update(@counts, before, index, key)
   prove every other: u64 {
-    other == key or identical(lru.value_of(@tallies, other), lru.value_of(before, other))
+    other == key or identical(lru.value_of(@counts, other), lru.value_of(before, other))
   }
 
   @ledger.record(network, Exchange { query_size, reply_size: reply_size(answer, verdict) }, now)
   verdict
 }
 
-// Moving within a network, or asking for another name with the same answer, gets no new tally.
+// Moving within a network, or asking for another name with the same answer, gets no new count.
 pub proof fn one_network_has_one_key(
   limiter: Limiter,
   a: Addr,
@@ -151,7 +149,7 @@ pub proof fn one_network_has_one_key(
   claim limiter.key_for(a, first) == limiter.key_for(b, second)
 }
 
-// Two networks, or two answers, share a tally only if the secret hash collides: it gives one value
+// Two networks, or two answers, share a count only if the secret hash collides: it gives one value
 // for two different inputs.
 pub proof fn only_a_collision_shares_a_key(
   limiter: Limiter,

@@ -1,7 +1,7 @@
 import random
 import rate_limit { WindowLimit }
 import ./budgets { RangeBudget }
-import ./tally { SlipRatio }
+import ./count { SlipRatio }
 
 const start = MonotonicTime.distant_past() + 1h
 const query_size = 9
@@ -14,10 +14,10 @@ fn answer_with(value: [u8]) -> Answer {
   answer
 }
 
-fn new_limiter(limit: Int, max_entries: TableSize = 100, slip_ratio: SlipRatio = 0) -> Limiter {
+fn new_limiter(limit: Int, max_counts: TableSize = 100, slip_ratio: SlipRatio = 0) -> Limiter {
   prefixes = Prefixes { ipv4: 24, ipv6: 56 }
   rule = Rule { limit: WindowLimit { n: limit, per: 1s }, slip_ratio }
-  Limiter(Policy { prefixes, rule, max_entries, budgets: Budgets(), max_networks: 1 }, [7; 16])
+  Limiter(Policy { prefixes, rule, max_counts, budgets: Budgets(), max_networks: 1 }, [7; 16])
 }
 
 fn Limiter.ask(edit self, client: Str, after: Duration = 0s) -> Verdict {
@@ -40,21 +40,21 @@ test "a refused count runs on from one window to the next" {
   expect verdicts == [:send, :drop, :drop, :send, :slip, :drop, :drop, :slip]
 }
 
-test "a flood keeps its entry while others come and go" {
-  var limiter = new_limiter(1, max_entries: 2)
+test "a flood keeps its count while others come and go" {
+  var limiter = new_limiter(1, max_counts: 2)
   expect limiter.ask("192.0.2.1") == :send
   for other in 0..=255 {
     expect limiter.ask("10.0.{other}.1") == :send
     expect limiter.ask("192.0.2.1") == :drop
   }
 
-  expect limiter.tallies.size() == 2
+  expect limiter.counts.size() == 2
 }
 
 test "a count is forgotten only after a whole table's worth of others" {
   size = each(1, 2, 1000)
   (other_count, verdict) = each((size - 1, Verdict.drop), (size, Verdict.send))
-  var limiter = new_limiter(1, max_entries: size)
+  var limiter = new_limiter(1, max_counts: size)
   for n in 0..size { expect limiter.ask("172.{n / 256}.{n % 256}.1") == :send }
   expect limiter.ask("192.0.2.1") == :send
   for n in 0..other_count { expect limiter.ask("10.{n / 256}.{n % 256}.1") == :send }
@@ -84,7 +84,7 @@ test "the two families have their own counts, even with prefixes of 0" {
 }
 
 test "the largest answers have their own counts if they differ in any one byte" {
-  var limiter = new_limiter(1, max_entries: 5000)
+  var limiter = new_limiter(1, max_counts: 5000)
   for at in 0..4088 {
     var value = List.filled(4088, u8('a'))
     value[at] = 'b'
@@ -116,33 +116,33 @@ type SmallRatio = Int where 0 <= it <= 3
 type Quarters = Int where 0 <= it <= 5
 type Step = ask(client: Client, is_known_name: Bool, times: Small) | pause(Quarters)
 
-type ModelEntry { key: (Text, Text), sent_at: List<Int> = [], refused: Int = 0 }
+type ModelCount { key: (Text, Text), sent_at: List<Int> = [], refused: Int = 0 }
 
 type ModelNetwork { name: Text, spent: List<(Int, Int)> = [] }
 
-// `entries` and `networks` have the least recently asked for first. Time is in quarters of a
+// `counts` and `networks` have the least recently asked for first. Time is in quarters of a
 // window, which are too far apart for the budget's extra time to show.
 type Model {
   limit: Int,
-  max_entries: Int,
+  max_counts: Int,
   slip_ratio: Int,
   now: Int = 0,
-  entries: List<ModelEntry> = [],
+  counts: List<ModelCount> = [],
   max_networks: Int = 1,
   networks: List<ModelNetwork> = [],
 }
 
 fn Model.judge(edit self, key: (Text, Text), has_room: Bool = true) -> Verdict {
-  var entry = match @entries.find_where(each => each.key == key) {
-    some(index) => @entries.remove(index)
-    none => ModelEntry { key }
+  var count = match @counts.find_where(each => each.key == key) {
+    some(index) => @counts.remove(index)
+    none => ModelCount { key }
   }
 
-  is_sent = has_room and entry.sent_at.count(time => @now - time < 4) < @limit
-  if is_sent { entry.sent_at.push(@now) } else { entry.refused += 1 }
-  is_multiple = List.filled_by(entry.refused, i => (i + 1) * @slip_ratio).has(entry.refused)
-  @entries.push(entry)
-  if @entries.size > @max_entries { _ = @entries.remove(0) }
+  is_sent = has_room and count.sent_at.count(time => @now - time < 4) < @limit
+  if is_sent { count.sent_at.push(@now) } else { count.refused += 1 }
+  is_multiple = List.filled_by(count.refused, i => (i + 1) * @slip_ratio).has(count.refused)
+  @counts.push(count)
+  if @counts.size > @max_counts { _ = @counts.remove(0) }
   if is_sent { :send } else if is_multiple { :slip } else { :drop }
 }
 
@@ -162,12 +162,12 @@ fn Model.judge_with_budget(edit self, key: (Text, Text), excess: Int, budget: In
 
 test "the limiter agrees with a plain model" (
   limit: Small,
-  max_entries: Small,
+  max_counts: Small,
   slip_ratio: SmallRatio,
   steps: List<Step>,
 ) {
-  var limiter = new_limiter(limit, max_entries, slip_ratio)
-  var model = Model { limit, max_entries, slip_ratio }
+  var limiter = new_limiter(limit, max_counts, slip_ratio)
+  var model = Model { limit, max_counts, slip_ratio }
   for step in steps {
     match step {
       :pause(quarters) => model.now += quarters
@@ -176,7 +176,7 @@ test "the limiter agrees with a plain model" (
         verdict =
           limiter.judge(address(client.address), query_size, answer, start + 250ms * model.now)
         expect verdict == model.judge((client.network, "{is_known_name}"))
-        expect limiter.tallies.size() == model.entries.size
+        expect limiter.counts.size() == model.counts.size
       }
     }
   }
@@ -188,12 +188,12 @@ type MediumTable = Int where 5 <= it <= 60
 // of use differs from the order of arrival.
 test "the limiter agrees with the model over a long run that keeps the table full" (
   limit: Small,
-  max_entries: MediumTable,
+  max_counts: MediumTable,
   slip_ratio: SmallRatio,
   seed: u64,
 ) {
-  var limiter = new_limiter(limit, max_entries, slip_ratio)
-  var model = Model { limit, max_entries, slip_ratio }
+  var limiter = new_limiter(limit, max_counts, slip_ratio)
+  var model = Model { limit, max_counts, slip_ratio }
   var rng = random.new(seed)
   for _ in 0..500 {
     if rng.below(50) == 0 { model.now += 1 }
@@ -203,7 +203,7 @@ test "the limiter agrees with the model over a long run that keeps the table ful
     verdict =
       limiter.judge(address(client), query_size, answer_with(value), start + 250ms * model.now)
     expect verdict == model.judge(("{network}", value))
-    expect limiter.tallies.size() == model.entries.size
+    expect limiter.counts.size() == model.counts.size
   }
 }
 
@@ -213,7 +213,7 @@ type SmallTable = Int where 1 <= it <= 30
 // Networks a and b are in an IPv4 range, and b is in a longer one too. c and d are in none.
 test "with budgets, the limiter agrees with the model over a long run" (
   limit: Small,
-  max_entries: SmallTable,
+  max_counts: SmallTable,
   slip_ratio: SmallRatio,
   max_networks: Small,
   a_budget: SmallBudget?,
@@ -225,10 +225,10 @@ test "with budgets, the limiter agrees with the model over a long run" (
     RangeBudget { range: addr.parse_net(range) else panic("a test's range is valid"), budget }
   })
 
-  policy = new_limiter(limit, max_entries, slip_ratio).policy
+  policy = new_limiter(limit, max_counts, slip_ratio).policy
   var limiter =
     Limiter(Policy { ..policy, budgets: Budgets(elsewhere, chosen), max_networks }, [7; 16])
-  var model = Model { limit, max_entries, slip_ratio, max_networks }
+  var model = Model { limit, max_counts, slip_ratio, max_networks }
   var rng = random.new(seed)
   for _ in 0..500 {
     if rng.below(10) == 0 { model.now += 1 }

@@ -3,11 +3,11 @@ import cli
 import net
 import rate_limit { WindowLimit }
 import ./budgets { Budgets, RangeBudget }
-import ./ledger { NetworkCount }
+import ./count { Rule, SlipRatio }
+import ./ledger { LedgerSize }
 import ./limiter { Policy, TableSize }
 import ./network { Ipv4Prefix, Ipv6Prefix, Prefixes }
 import ./spending { Budget, WindowLength }
-import ./tally { Rule, SlipRatio }
 
 // These two bounds are the widest that rate_limit allows.
 const max_exact_limit = 4096
@@ -28,7 +28,7 @@ pub data LimitOptions is cli.Cli {
   table_size: TableSize = 100_000,  // the most entries that the table of counts holds
   budget: Budget?,  // the most bytes that a network's answers exceed its queries by, in one window
   budget_for: List<RangeBudget>,  // RANGE=BYTES or RANGE=none, for each network in that range
-  budget_networks: NetworkCount = 10_000,  // the most networks whose spending is remembered
+  budget_networks: LedgerSize = 10_000,  // the most networks whose spending is remembered
 }
   where has_no_repeats(budget_for), "--budget-for has a range that's given twice",
     splits_no_network(budget_for, prefix_lengths.prefixes()),
@@ -61,7 +61,7 @@ pub fn LimitOptions.policy(self) -> Policy {
       limit: WindowLimit { n: @limit, per: @window, exact: max_exact_limit },
       slip_ratio: @slip,
     },
-    max_entries: @table_size,
+    max_counts: @table_size,
     budgets: Budgets(@budget, @budget_for),
     max_networks: @budget_networks,
   }

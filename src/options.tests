@@ -9,7 +9,7 @@ test "each option reaches the policy" {
   expect cli.parse<LimitOptions>("resolver", words.words().list()).policy() == Policy {
     prefixes: Prefixes { ipv4: 5, ipv6: 6 },
     rule: Rule { limit: WindowLimit { n: 100, per: 3s, exact: 4096 }, slip_ratio: 4 },
-    max_entries: 7,
+    max_counts: 7,
     budgets: Budgets(8, [RangeBudget.read("::/0=10") else panic("it's valid")]),
     max_networks: 9,
   }
@@ -19,7 +19,7 @@ test "the defaults are those in README.md" {
   expect cli.parse<LimitOptions>("resolver", []).policy() == Policy {
     prefixes: Prefixes { ipv4: 24, ipv6: 56 },
     rule: Rule { limit: WindowLimit { n: 5, per: 1s, exact: 4096 }, slip_ratio: 2 },
-    max_entries: 100_000,
+    max_counts: 100_000,
     budgets: Budgets(),
     max_networks: 10_000,
   }

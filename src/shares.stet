@@ -22,15 +22,15 @@ data Holder { network: Addr, activity: Activity }
 pub type Shares {
   share: Share,
   holders: Map<ConnId, Holder> = Map(),
-  counts: Map<Addr, Int> = Map(),
+  totals: Map<Addr, Int> = Map(),
   closing: Deque<ConnId> = Deque(),
 }
   // No network ever holds more than its share.
   claim every network: Addr { held_by(@holders, network) <= @share }
   claim every method { @share == old @share }
 
-  // `counts` saves a search of `holders` for each newcomer.
-  claim every network: Addr { (@counts.get(network) else 0) == held_by(@holders, network) }
+  // `totals` saves a search of `holders` for each newcomer.
+  claim every network: Addr { (@totals.get(network) else 0) == held_by(@holders, network) }
 
 spec fn held_by(holders: Map<ConnId, Holder>, network: Addr) -> Int {
   holders.values().count(holder => holder.network == network)
@@ -82,8 +82,8 @@ fn Shares.first_to_give_way(self, network: Addr, now: MonotonicTime) -> ConnId? 
 
 fn Shares.forget(edit self, socket: ConnId) {
   holder = @holders.swap_remove(socket) else return
-  @counts[holder.network] -= 1
-  if @counts[holder.network] == 0 { @counts.swap_remove(holder.network) }
+  @totals[holder.network] -= 1
+  if @totals[holder.network] == 0 { @totals.swap_remove(holder.network) }
 }
 
 // The caller has to close a socket that's replaced, or one that's refused.
@@ -116,14 +116,14 @@ pub fn Shares.admit(edit self, socket: ConnId, network: Addr, now: MonotonicTime
 
   @forget(socket)  // In case its id has been used before.
   var admission = Admission.admitted
-  if (@counts.get(network) else 0) >= @share {
+  if (@totals.get(network) else 0) >= @share {
     replaced = @first_to_give_way(network, now) else return :refused
     @forget(replaced)
     admission = :replaces(replaced)
   }
 
   @holders[socket] = Holder { network, activity: :waiting(now) }
-  @counts.increment(network)
+  @totals.increment(network)
   admission
 }
 

@@ -18,7 +18,7 @@ test "closed connections are forgotten, even if their networks never come back" 
       shares.note(connection.id(), :closing)
       if kept.is_empty() { kept.push(connection) }
       expect shares.holders.has(kept[0].id())
-      expect shares.holders.size <= 2 and shares.counts.size <= 2 and shares.closing.size <= 2
+      expect shares.holders.size <= 2 and shares.totals.size <= 2 and shares.closing.size <= 2
     }
   })
 }

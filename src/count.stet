@@ -1,4 +1,5 @@
-// Counts one answer to one network, and decides whether to send it again.
+// A count remembers how often one answer was sent or refused to one network, and decides whether to
+// send it again.
 import rate_limit { Window, WindowLimit }
 
 pub type SlipRatio = Int where it >= 0
@@ -10,17 +11,17 @@ pub data Rule { limit: WindowLimit, slip_ratio: SlipRatio }
 pub type Verdict = send | slip | drop
 
 // `sent_at` has the time of every full answer, in microseconds.
-pub type Tally {
+pub type Count {
   window: Window,
   refused: Int = 0,
   pub readonly sent_at: ProofOnly<List<Int>> = proof_only([]),
 }
 
-// The latest time that the tally has been given. It stands in for a time that runs backward.
-pub spec fn Tally.latest(self) -> Int { @window.last_seen_micros() }
+// The latest time that the count has been given. It stands in for a time that runs backward.
+pub spec fn Count.latest(self) -> Int { @window.last_seen_micros() }
 
 // How many full answers are less than `span` old at `time`.
-spec fn count_within(sent_at: [Int], span: Int, time: Int) -> Int {
+spec fn sent_within(sent_at: [Int], span: Int, time: Int) -> Int {
   sent_at.count(sent => time - sent < span)
 }
 
@@ -39,31 +40,31 @@ pub spec fn is_never_flooded(sent_at: [Int], rule: Rule) -> Bool {
 }
 
 // The window never forgets an answer early, and never remembers one for too long.
-pub spec fn Tally.is_kept_by(self, rule: Rule) -> Bool {
+pub spec fn Count.is_kept_by(self, rule: Rule) -> Bool {
   limit = rule.limit
   span = limit.per.micros() + rate_limit.merge_interval(limit)
   @window.is_well_formed(limit) and @window.has_short_groups(limit) and every time: Int {
     if time >= @latest() {
-      count_within(@sent_at, limit.per.micros(), time) <= @window.used_at(limit, time)
+      sent_within(@sent_at, limit.per.micros(), time) <= @window.used_at(limit, time)
         and @window.taken_in_recent_groups(span, time)
-          <= count_within(@sent_at, longest_memory(limit), time)
+          <= sent_within(@sent_at, longest_memory(limit), time)
     }
   }
 }
 
-// A tally remembers its full answers in groups, and never has more of them than this.
+// A count remembers its full answers in groups, and never has more of them than this.
 pub fn max_groups(limit: WindowLimit) -> Int { min(limit.n, limit.exact + 1) }
 
 // Whether it has at most `exact + 1` groups. rate_limit's claims don't say that it has no more
-// groups than answers, so tally.tests checks that.
-pub spec fn Tally.is_small(self, rule: Rule) -> Bool {
+// groups than answers, so count.tests checks that.
+pub spec fn Count.is_small(self, rule: Rule) -> Bool {
   @window.has_few_groups(rule.limit, rule.limit.exact)
 }
 
-// Whether `verdict` is right for the tally `before` at `now`, and this tally has recorded it.
-pub spec fn Tally.follows(
+// Whether `verdict` is right for the count `before` at `now`, and this count has recorded it.
+pub spec fn Count.follows(
   self,
-  before: Tally,
+  before: Count,
   rule: Rule,
   now: MonotonicTime,
   verdict: Verdict,
@@ -71,38 +72,38 @@ pub spec fn Tally.follows(
   time = max(before.latest(), rate_limit.micros_of(now))
   @latest() == time
     and if verdict is :send {
-      count_within(before.sent_at, rule.limit.per.micros(), time) < rule.limit.n
+      sent_within(before.sent_at, rule.limit.per.micros(), time) < rule.limit.n
         and @sent_at == before.sent_at + [time]
         and @refused == before.refused
     } else {
-      count_within(before.sent_at, longest_memory(rule.limit), time) >= rule.limit.n
+      sent_within(before.sent_at, longest_memory(rule.limit), time) >= rule.limit.n
         and @follows_refusal(before, rule, verdict)
     }
 }
 
 // Whether `verdict` is right for one more refusal, which has used up none of the allowance.
-pub spec fn Tally.follows_refusal(self, before: Tally, rule: Rule, verdict: Verdict) -> Bool {
+pub spec fn Count.follows_refusal(self, before: Count, rule: Rule, verdict: Verdict) -> Bool {
   verdict is not :send
     and @sent_at == before.sent_at
     and @refused == before.refused + 1
     and (verdict is :slip) == (rule.slip_ratio != 0 and @refused % rule.slip_ratio == 0)
 }
 
-pub fn Tally.new() -> Tally {
+pub fn Count.new() -> Count {
   claim result.sent_at == [] and result.refused == 0
   claim every rule: Rule { result.is_kept_by(rule) and result.is_small(rule) }
 
   // It has seen no time yet, so it goes by the clock from its first answer.
   claim result.latest() == rate_limit.micros_of(MonotonicTime.distant_past())
 
-  Tally { window: Window.new() }
+  Count { window: Window.new() }
 }
 
 // At a million refusals a second, this takes 290,000 years.
-pub fn count_is_full() -> never { panic("a refused count overflowed") }
+pub fn too_many_refusals() -> never { panic("a refused count overflowed") }
 
 // Only an answer that's sent in full uses up the allowance.
-pub fn Tally.judge(edit self, rule: Rule, now: MonotonicTime) -> Verdict {
+pub fn Count.judge(edit self, rule: Rule, now: MonotonicTime) -> Verdict {
   proved require @is_kept_by(rule)
   claim @is_kept_by(rule)
   claim if (old self).is_small(rule) { @is_small(rule) }
@@ -146,9 +147,9 @@ pub fn Tally.judge(edit self, rule: Rule, now: MonotonicTime) -> Verdict {
 }
 
 // Counts a refusal, whether it's the limit's or the budget's.
-pub fn Tally.refuse(edit self, rule: Rule) -> Verdict {
+pub fn Count.refuse(edit self, rule: Rule) -> Verdict {
   claim @follows_refusal(old self, rule, result) and identical(@window, old @window)
 
-  @refused = @refused.checked_add(1) else count_is_full()
+  @refused = @refused.checked_add(1) else too_many_refusals()
   if rule.slip_ratio > 0 and @refused % rule.slip_ratio == 0 { :slip } else { :drop }
 }
