@@ -28,8 +28,8 @@ spec fn sent_within(sent_at: [Int], span: Int, time: Int) -> Int {
 // The longest that a full answer may count for. That's one window, and a little more under a limit
 // that's too large to keep the time of each answer.
 spec fn longest_memory(limit: WindowLimit) -> Int {
-  window = limit.per.micros()
-  if limit.n <= limit.exact { window } else { window + window / limit.exact + 1000 }
+  length = limit.per.micros()
+  if limit.n <= limit.exact { length } else { length + length / limit.exact + 1000 }
 }
 
 // No period of a window's length, wherever it ends, has more full answers than the limit.

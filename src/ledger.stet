@@ -11,7 +11,7 @@ pub type LedgerSize = Int where it >= 1
 // so no two ever share their spending.
 pub type Ledger {
   pub readonly budgets: Budgets,
-  pub readonly window: WindowLength,
+  pub readonly window_length: WindowLength,
   pub readonly max_networks: LedgerSize,
   networks: Lru<Addr, Spending>,
 }
@@ -20,21 +20,26 @@ pub type Ledger {
 
   // Each of them has a budget, and is held to that one.
   claim every entry in @networks.entries {
-    @budgets.for_network(entry.key) == entry.value.limit.n and entry.value.limit.per == @window
+    @budgets.for_network(entry.key) == entry.value.limit.n
+      and entry.value.limit.per == @window_length
   }
 
   claim recent.is_sized(@networks, @max_networks)
 
-pub fn Ledger.new(budgets: Budgets, window: WindowLength, max_networks: LedgerSize) -> Ledger {
+pub fn Ledger.new(
+  budgets: Budgets,
+  window_length: WindowLength,
+  max_networks: LedgerSize,
+) -> Ledger {
   claim result.networks.entries.is_empty()
 
-  Ledger { budgets, window, max_networks, networks: Lru.new(max_networks, max_weight: 0) }
+  Ledger { budgets, window_length, max_networks, networks: Lru.new(max_networks, max_weight: 0) }
 }
 
 // It's none if the network has no budget. One that isn't remembered has the whole of its budget.
 spec fn Ledger.spending_of(self, network: Addr) -> Spending? {
   budget = try @budgets.for_network(network)
-  lru.value_of(@networks, network) else Spending(budget, @window)
+  lru.value_of(@networks, network) else Spending(budget, @window_length)
 }
 
 pub fn Ledger.has_room(self, network: Addr, exchange: Exchange, now: MonotonicTime) -> Bool {
@@ -48,7 +53,7 @@ pub fn Ledger.has_room(self, network: Addr, exchange: Exchange, now: MonotonicTi
   }
 
   budget = @budgets.for_network(network) else return true
-  Spending(budget, @window).has_room(exchange, now)
+  Spending(budget, @window_length).has_room(exchange, now)
 }
 
 // Whether this is `before` with the exchange recorded for `network`, if that has a budget, and for
@@ -62,7 +67,7 @@ pub spec fn Ledger.follows(
 ) -> Bool {
   earlier = before.spending_of(network) else return identical(self, before)
   identical(@budgets, before.budgets)
-    and @window == before.window
+    and @window_length == before.window_length
     and @max_networks == before.max_networks
     and recent.leaves_others_alone(@networks, before.networks, network)
     and lru.value_of(@networks, network) is some(later)
@@ -76,7 +81,7 @@ pub fn Ledger.record(edit self, network: Addr, exchange: Exchange, now: Monotoni
   claim @follows(old self, network, exchange, now)
 
   budget = @budgets.for_network(network) else return
-  index = recent.find_or_add(edit @networks, network, Spending(budget, @window))
+  index = recent.find_or_add(edit @networks, network, Spending(budget, @window_length))
   spec before = @networks
   @networks.value(index).record(exchange, now)
   proof lru.value_of_after_update(@networks, before, index, network)

@@ -36,7 +36,7 @@ pub type Limiter { policy: Policy, secret: [u8; 16], counts: Lru<u64, Count>, le
 
   // The ledger has the policy's budgets and size, and the limit's window.
   claim identical(@ledger.budgets, @policy.budgets) and @ledger.max_networks == @policy.max_networks
-  claim @ledger.window == @policy.rule.limit.per
+  claim @ledger.window_length == @policy.rule.limit.per
 
 // `secret` has to be unpredictable, or a forger could make two counts share a key.
 pub fn Limiter.new(policy: Policy, secret: [u8; 16]) -> Limiter {

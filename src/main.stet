@@ -35,7 +35,7 @@ fn main() -> u8 {
 
   address = options.listen
   socket = net.listen_udp(address.host, address.port)
-  with Served = served.Holder(records),
+  with Served = served.CurrentZone(records),
       stream.Slots = Shares(stream.options.effective_max_connections()) {
     has_listened = listener.serve(
       address.host,
@@ -115,7 +115,7 @@ claim before reload.on_each_sighup(_, memory, policy) {
 claim never uses files except [zone_file.read_bytes, zone_file.read_for_reload]
 
 // The first zone that's served is the one that was found to fit, and only a reload replaces it.
-claim before served.Holder.new(first) {
+claim before served.CurrentZone.new(first) {
   last zone_file.parse returned records and identical(first, records)
 }
 

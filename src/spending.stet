@@ -25,11 +25,17 @@ spec fn excess_within(history: [PastExchange], span: Int, time: Int) -> Int {
 }
 
 // The longest that an excess may count for.
-spec fn longest_memory(window: Duration) -> Int { window.micros() + window.micros() / 10 + 1000 }
+spec fn longest_memory(window_length: Duration) -> Int {
+  window_length.micros() + window_length.micros() / 10 + 1000
+}
 
 // The excess in the period of a window's length that ends at `end`.
-spec fn excess_in_period(history: [PastExchange], window: Duration, end: Int) -> Int {
-  history.sum(past => if 0 <= end - past.at < window.micros() { past.exchange.excess() } else { 0 })
+spec fn excess_in_period(history: [PastExchange], window_length: Duration, end: Int) -> Int {
+  history.sum(past => if 0 <= end - past.at < window_length.micros() {
+    past.exchange.excess()
+  } else {
+    0
+  })
 }
 
 // `window` never forgets an excess early, and never remembers one for too long.
@@ -58,13 +64,13 @@ pub type Spending {
 
   claim is_kept(@window, @limit, @history)
 
-pub fn Spending.new(budget: Budget, window: WindowLength) -> Spending {
-  claim result.limit.n == budget and result.limit.per == window and result.history == []
+pub fn Spending.new(budget: Budget, window_length: WindowLength) -> Spending {
+  claim result.limit.n == budget and result.limit.per == window_length and result.history == []
 
   // It has seen no time yet, so it goes by the clock from its first query.
   claim result.window.last_seen_micros() == rate_limit.micros_of(MonotonicTime.distant_past())
 
-  limit = WindowLimit { n: budget, per: window, exact: groups_per_window }
+  limit = WindowLimit { n: budget, per: window_length, exact: groups_per_window }
   Spending { limit, window: Window.new() }
 }
 

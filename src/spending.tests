@@ -22,15 +22,15 @@ test "a reply that's no larger than its query always has room, and earns nothing
 }
 
 test "an excess counts for a window, and for at most a tenth and 1 ms more" {
-  window = each(1us, 999us, 15ms, 1s, 8784h)
+  length = each(1us, 999us, 15ms, 1s, 8784h)
   budget = each(2, 10, 11, 0x7fff_ffff)
-  var spending = Spending(budget, window)
+  var spending = Spending(budget, length)
   expect spending.spend(budget - 1)
 
   // A later excess may join its group, and so keep it counting.
-  expect spending.spend(1, max(window / 10 - 1us, 0s))
-  expect not spending.spend(1, window - 1us)
-  expect spending.spend(budget - 1, window + window / 10 + 1ms)
+  expect spending.spend(1, max(length / 10 - 1us, 0s))
+  expect not spending.spend(1, length - 1us)
+  expect spending.spend(budget - 1, length + length / 10 + 1ms)
 }
 
 type SmallBudget = Int where 0 <= it <= 60

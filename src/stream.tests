@@ -69,7 +69,7 @@ fn network_of(socket: net.ConnId) -> Addr {
 fn serve_few() -> u8 {
   records = zone_file.parse("big text {largest_text}\n") catch _ { return 2 }
   few = listener.Options { ..options, max_connections: slot_count }
-  with Served = served.Holder(records), Slots = Shares(few.effective_max_connections()) {
+  with Served = served.CurrentZone(records), Slots = Shares(few.effective_max_connections()) {
     has_listened = listener.serve(
       "127.0.0.1",
       8090,
