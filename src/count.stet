@@ -1,6 +1,7 @@
 // A count remembers how often one answer was sent or refused to one network, and decides whether to
 // send it again.
 import rate_limit { Window, WindowLimit }
+import ./window_facts { group_lifetime }
 
 pub type SlipRatio = Int where it >= 0
 
@@ -42,11 +43,10 @@ pub spec fn is_never_flooded(sent_at: [Int], rule: Rule) -> Bool {
 // The window never forgets an answer early, and never remembers one for too long.
 pub spec fn Count.is_kept_by(self, rule: Rule) -> Bool {
   limit = rule.limit
-  span = limit.per.micros() + rate_limit.merge_interval(limit)
   @window.is_well_formed(limit) and @window.has_short_groups(limit) and every time: Int {
     if time >= @latest() {
       sent_within(@sent_at, limit.per.micros(), time) <= @window.used_at(limit, time)
-        and @window.taken_in_recent_groups(span, time)
+        and @window.taken_in_recent_groups(group_lifetime(limit), time)
           <= sent_within(@sent_at, longest_memory(limit), time)
     }
   }
@@ -112,31 +112,13 @@ pub fn Count.judge(edit self, rule: Rule, now: MonotonicTime) -> Verdict {
 
   spec before = @window
   decision = @window.try_take(rule.limit, now)
-  proof rate_limit.take_keeps_well_formed(before, @window, rule.limit, now, 1)
-  proof rate_limit.take_keeps_few_groups(before, @window, rule.limit, now, 1, rule.limit.exact)
-  prove every time: Int {
-    @window.has_counted_take(
-      before,
-      rule.limit,
-      rate_limit.micros_of(now),
-      if decision is :allowed { 1 } else { 0 },
-      time,
-    )
-  } by {
-    rate_limit.take_counts_once(before, @window, rule.limit, now, 1, time)
-  }
+  spec taken = if decision is :allowed { 1 } else { 0 }
+  proof window_facts.after_take(before, @window, rule.limit, now, 1, taken)
 
-  spec span = rule.limit.per.micros() + rate_limit.merge_interval(rule.limit)
-  prove span <= longest_memory(rule.limit)
+  // A refusal is deserved: all that counts against the limit is in groups that began lately, and
+  // their answers are within `longest_memory`.
   proof rate_limit.used_within_recent_groups(before, rule.limit, rate_limit.micros_of(now))
-  proof rate_limit.take_merges_only_nearby(before, @window, rule.limit, now, 1, span, 0)
-  prove every time: Int {
-    @window.taken_in_recent_groups(span, time)
-      <= before.taken_in_recent_groups(span, time)
-        + if decision is :allowed and time - @latest() < span { 1 } else { 0 }
-  } by {
-    rate_limit.take_merges_only_nearby(before, @window, rule.limit, now, 1, span, time)
-  }
+  prove group_lifetime(rule.limit) <= longest_memory(rule.limit)
 
   if decision is :allowed {
     @sent_at = proof_only(@sent_at + [@latest()])

@@ -1,5 +1,6 @@
 // Adds up how many more bytes one network has been sent than it asked with, in a sliding window.
 import rate_limit { Window, WindowLimit }
+import ./window_facts { group_lifetime }
 
 // The most excess that a network is sent in any one window, in bytes.
 pub type Budget = Int where 0 <= it <= 0x7fff_ffff
@@ -40,11 +41,10 @@ spec fn excess_in_period(history: [PastExchange], window_length: Duration, end: 
 
 // `window` never forgets an excess early, and never remembers one for too long.
 spec fn is_kept(window: Window, limit: WindowLimit, history: [PastExchange]) -> Bool {
-  span = limit.per.micros() + rate_limit.merge_interval(limit)
   window.is_well_formed(limit) and window.has_short_groups(limit) and every time: Int {
     if time >= window.last_seen_micros() {
       excess_within(history, limit.per.micros(), time) <= window.used_at(limit, time)
-        and window.taken_in_recent_groups(span, time)
+        and window.taken_in_recent_groups(group_lifetime(limit), time)
           <= excess_within(history, longest_memory(limit.per), time)
     }
   }
@@ -115,24 +115,9 @@ pub fn Spending.record(edit self, exchange: Exchange, now: MonotonicTime) {
   excess = exchange.excess()
   decision = @window.try_take_many(@limit, now, excess) catch _ { panic("it's within the budget") }
   if decision is not :allowed { panic("the budget has room") }
-  proof rate_limit.take_keeps_well_formed(before, @window, @limit, now, excess)
-  proof rate_limit.take_keeps_few_groups(before, @window, @limit, now, excess, groups_per_window)
-  prove every time: Int {
-    @window.has_counted_take(before, @limit, rate_limit.micros_of(now), excess, time)
-  } by {
-    rate_limit.take_counts_once(before, @window, @limit, now, excess, time)
-  }
+  proof window_facts.after_take(before, @window, @limit, now, excess, excess)
 
-  spec span = @limit.per.micros() + rate_limit.merge_interval(@limit)
-  proof rate_limit.take_merges_only_nearby(before, @window, @limit, now, excess, span, 0)
-  prove every time: Int {
-    @window.taken_in_recent_groups(span, time)
-      <= before.taken_in_recent_groups(span, time)
-        + if time - @window.last_seen_micros() < span { excess } else { 0 }
-  } by {
-    rate_limit.take_merges_only_nearby(before, @window, @limit, now, excess, span, time)
-  }
-
+  // With this exchange in the history, every period is still within the budget.
   spec latest = PastExchange { at: @window.last_seen_micros(), exchange }
   prove every end: Int {
     excess_in_period(@history + [latest], @limit.per, end) <= @limit.n
