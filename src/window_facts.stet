@@ -47,25 +47,16 @@ pub proof fn after_take(
 
   // Nothing is remembered for too long: the groups stay short, and those that still count have
   // gained no more than what's taken.
+  spec lifetime = group_lifetime(limit)
   claim window.has_short_groups(limit) by {
-    rate_limit.take_merges_only_nearby(before, window, limit, now, asked, group_lifetime(limit), 0)
+    rate_limit.take_merges_only_nearby(before, window, limit, now, asked, lifetime, 0)
   }
 
   claim every time: Int {
-    lifetime = group_lifetime(limit)
     gain = if time - window.last_seen_micros() < lifetime { taken } else { 0 }
     window.taken_in_recent_groups(lifetime, time)
       <= before.taken_in_recent_groups(lifetime, time) + gain
   } by {
-    rate_limit.take_keeps_well_formed(before, window, limit, now, asked)
-    rate_limit.take_merges_only_nearby(
-      before,
-      window,
-      limit,
-      now,
-      asked,
-      group_lifetime(limit),
-      time,
-    )
+    rate_limit.take_merges_only_nearby(before, window, limit, now, asked, lifetime, time)
   }
 }
