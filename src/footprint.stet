@@ -2,7 +2,7 @@
 // half of the process's memory, since the stream's slots are counted to fit in the other half.
 //
 // It goes by sizes and never by a measurement, so the same options always get the same verdict.
-// README.md gives operators these figures, and test/memory.stet tries them on the built program.
+// README.md gives operators these figures, and test/memory_*.stet try them on the built program.
 import rate_limit { WindowLimit }
 import runtime
 import unix { Machine }
